@@ -1,0 +1,108 @@
+// Sounds, and the linguist's classes of similar ones.
+import unicode
+
+// How a gap is written in an alignment. No sound may be spelled this way.
+pub const gap = "-"
+
+// What a sound is compared by. Two spellings that Unicode calls equivalent have the same Phone.
+pub data Phone { id: Size, class: Size }
+
+pub data Sound { spelling: Text, phone: Phone, is_vowel: Bool }
+
+// Every sound that has been seen so far. One that no class lists gets a nameless class to itself.
+pub type Inventory {
+  class_names: List<Text?> = [],
+  // The keys are in NFC, and a Phone's id is its position here.
+  phones: Map<Text, Phone> = Map(),
+}
+
+// A mistake in one of the linguist's files.
+pub data BadLine { line: Int, message: Text }
+
+// Reads lines such as `labial: p b f v`. Blank lines and those that start with # are skipped.
+pub fn read_classes(text: Str) -> Inventory {
+  var inventory = Inventory {}
+  for index, written in text.trim_prefix("\u{feff}").lines() {
+    line = index + 1
+    content = unicode.trim(written)
+    if content.is_empty() or content.starts_with("#") { continue }
+    (name, some(members)) = content.cut(':')
+      else fail BadLine { line, message: "expected a class, as in \"labial: p b f v\"" }
+    inventory.add_class(read_name(name, "class name", line), read_spellings(members, line), line)
+  }
+
+  inventory
+}
+
+// Returns a name without the space around it, in the form that names are compared in.
+pub fn read_name(written: Str, what: Str, line: Int) -> Text {
+  name = unicode.trim(written)
+  if name.is_empty() { fail BadLine { line, message: "the {what} is missing" } }
+  if has_control_character(name) {
+    fail BadLine { line, message: "the {what} has a control character" }
+  }
+
+  unicode.nfc(name)
+}
+
+// Splits sounds at their spaces. There's always at least one.
+pub fn read_spellings(written: Str, line: Int) -> List<Str> {
+  spellings = unicode.words(written)
+  if spellings.is_empty() { fail BadLine { line, message: "there are no sounds" } }
+  if spellings.has(gap) {
+    fail BadLine { line, message: "\"{gap}\" marks a gap, and can't be a sound" }
+  }
+
+  if spellings.any(has_control_character) {
+    fail BadLine { line, message: "a sound has a control character" }
+  }
+
+  spellings
+}
+
+fn has_control_character(text: Str) -> Bool { text.char_list().any(c => c.is_unsafe_to_print()) }
+
+fn Inventory.add_class(edit self, name: Str, members: [Str], line: Int) {
+  if @class_names.any(known => known == name) {
+    fail BadLine { line, message: "there's already a class called {name}" }
+  }
+
+  class = @class_names.size
+  @class_names.push(name)
+  for member in members {
+    phone = @phone(member, class)
+    if phone.class != class {
+      fail BadLine { line, message: "{member} is already in {@class_label(phone)}" }
+    }
+  }
+}
+
+// Looks up a spelling. If it's new, it's put in `class`.
+fn Inventory.phone(edit self, spelling: Str, class: Size) -> Phone {
+  added = Phone { id: @phones.size, class }
+  @phones.get_or_insert(unicode.nfc(spelling), added)
+}
+
+pub fn Inventory.sound(edit self, spelling: Str) -> Sound {
+  claim result.spelling == spelling
+
+  unused_class = @class_names.size
+  phone = @phone(spelling, unused_class)
+  if phone.class == unused_class { @class_names.push(none) }
+  Sound { spelling, phone, is_vowel: is_vowel(spelling) }
+}
+
+pub fn Inventory.is_classified(self, phone: Phone) -> Bool { @class_names[phone.class] is not none }
+
+pub fn Inventory.label(self, phone: Phone) -> Str { @phones.key_at(phone.id) }
+
+// The class's name in brackets, or the sound itself if it's in no class.
+pub fn Inventory.class_label(self, phone: Phone) -> Text {
+  if @class_names[phone.class] is some(name) { "[{name}]" } else { @label(phone) }
+}
+
+// The classes don't say which sounds are vowels, so this goes by the first letter, as in the IPA.
+fn is_vowel(spelling: Str) -> Bool {
+  letters = unicode.nfd(spelling).char_list().filter(c => not "ˈˌ".char_list().has(c))
+  letters.first() is some(letter) and "aeiouyæøœɐɑɒɔəɘɚɛɜɝɞɤɨɪɯɵɶʉʊʌʏ".char_list().has(letter)
+}

@@ -1,0 +1,36 @@
+test "sounds share a class only if one line lists them" {
+  var inventory = read_classes("\u{feff}# stops\nlabial: p f\r\n\n vowel : a a:\n")
+  [p, f, long_a, q, x] =
+    ["p", "f", "a:", "q", "x"].map(text => inventory.sound(text).phone) else panic("there are five")
+  expect p.class == f.class and p.id != f.id and p.class != long_a.class
+  expect inventory.class_label(long_a) == "[vowel]" and inventory.is_classified(long_a)
+  expect q.class != x.class and inventory.class_label(q) == "q" and not inventory.is_classified(q)
+  expect inventory.sound("q").phone == q
+}
+
+test "an accent is the same sound however it's encoded, and keeps its spelling" {
+  var inventory = read_classes("vowel: \u{e9}")
+  composed = inventory.sound("\u{e9}")
+  decomposed = inventory.sound("e\u{301}")
+  expect composed.phone == decomposed.phone and decomposed.spelling == "e\u{301}"
+}
+
+expect ["a", "ā", "ˈɛ", "aɪ", "uː"].all(is_vowel)
+expect not ["p", "kʷ", "ç", "j", "ˈ"].any(is_vowel)
+
+expect read_classes("a: p\nb: p") fails BadLine { line: 2, message: "p is already in [a]" }
+
+expect read_classes("a: p\na: f") fails BadLine {
+  line: 2,
+  message: "there's already a class called a",
+}
+
+expect read_classes("p b f") fails BadLine { line: 1, .. }
+expect read_classes(": p") fails BadLine { line: 1, message: "the class name is missing" }
+expect read_classes("a:") fails BadLine { line: 1, message: "there are no sounds" }
+expect read_classes("a: p -") fails BadLine { line: 1, .. }
+
+expect read_classes("a: \u{1b}p") fails BadLine {
+  line: 1,
+  message: "a sound has a control character",
+}
