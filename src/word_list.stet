@@ -1,0 +1,98 @@
+// The linguist's word list, gathered into groups with a proposed common ancestor.
+import csv
+import unicode
+import ./sounds { BadLine, Inventory, Sound }
+
+// One word. A row that repeats it in the same group only adds to `lines`.
+pub data Entry {
+  language: Text,
+  sounds: List<Sound>,
+  form: Text,  // The sounds in a standard spelling, which is the same for duplicates.
+  lines: List<Int>,
+}
+
+// The entries are sorted by language and form, so that nothing depends on the order of the rows.
+pub data Group { name: Text, entries: List<Entry> }
+
+// The groups are in the order of their first rows.
+pub data WordList { inventory: Inventory, groups: List<Group> }
+
+data Row { line: Int, cells: List<Text> }
+
+// Reads a table whose first row names the columns group, language and sounds.
+pub fn read(text: Str, take inventory: Inventory) -> WordList {
+  rows = read_rows(text.trim_prefix("\u{feff}"))
+  header = rows.first() else fail BadLine { line: 1, message: "the word list is empty" }
+  group_at = header.column("group")
+  language_at = header.column("language")
+  sounds_at = header.column("sounds")
+
+  var groups = Map<Text, Map<(Text, Text), Entry>>()
+  for row in rows[1..] {
+    line = row.line
+    if row.cells.size != header.cells.size {
+      message = "expected {header.cells.size} cells, but there are {row.cells.size}"
+      fail BadLine { line, message }
+    }
+
+    name = sounds.read_name(row.cells[group_at], "group", line)
+    language = sounds.read_name(row.cells[language_at], "language", line)
+    word = sounds.read_spellings(row.cells[sounds_at], line).map(each => inventory.sound(each))
+    form = word.map(sound => unicode.nfc(sound.spelling)).join(" ")
+    entry = Entry { language, sounds: word, form, lines: [] }
+    groups.get_or_insert(name, Map()).get_or_insert((language, form), entry).lines.push(line)
+  }
+
+  WordList {
+    inventory,
+    groups: groups.map((name, entries) => Group {
+      name,
+      entries: entries.values().sorted_by(entry => (entry.language[..], entry.form[..])),
+    }),
+  }
+}
+
+// Leaves out blank rows. Tab-separated cells are never quoted, since a transcription may use ".
+fn read_rows(text: Str) -> List<Row> {
+  var rows = List<Row>()
+  lines = text.lines()
+  if lines.first_where(line => not line.is_blank()) is some(header) and header.has('\t') {
+    for index, line in lines {
+      rows.push(Row { line: index + 1, cells: line.split('\t').map(cell => copy cell) })
+    }
+  } else {
+    var reader = csv.reader(text, ',')
+    while (reader.next() catch e { fail BadLine { line: e.line, message: "{e.kind.message()}" } }) {
+      rows.push(Row { line: reader.line, cells: reader.row })
+    }
+  }
+
+  rows.retain(row => row.cells.any(cell => not cell.is_blank()))
+  rows
+}
+
+fn Row.column(self, name: Str) -> Int {
+  titles = @cells.map(cell => cell.trim().lower_ascii())
+  at = titles.find(name) else fail BadLine { line: @line, message: "no column is called {name}" }
+  if titles.find_last(name) != at {
+    fail BadLine { line: @line, message: "two columns are called {name}" }
+  }
+
+  at
+}
+
+// Each sound that no class lists, with the first line that has it, in the order of those lines.
+pub fn WordList.unclassified(self) -> List<(Int, Text)> {
+  var first_lines = Map<Text, Int>()
+  for group in @groups {
+    for entry in group.entries {
+      for sound in entry.sounds {
+        if @inventory.is_classified(sound.phone) { continue }
+        edit first = first_lines.get_or_insert(@inventory.label(sound.phone), entry.lines[0])
+        first = min(first, entry.lines[0])
+      }
+    }
+  }
+
+  first_lines.map((label, line) => (line, copy label)).sorted()
+}
