@@ -1,0 +1,109 @@
+// Lines up the words of one group. It goes by the sound classes alone and learns nothing from the
+// list, so a group can't make its own matches look regular.
+import ./sounds { Sound }
+
+// A word with gaps in it.
+pub type Row = List<Sound?>
+
+pub fn without_gaps(row: [Sound?]) -> List<Sound> { row.filter_map(cell => cell) }
+
+// Returns a row for each word, in the same order.
+pub fn align(words: [List<Sound>]) -> List<Row> {
+  // Longer words go first, since they lay out the most columns for the others.
+  order = words.sorted_indexes((a, b) => a.size > b.size)
+  var rows = List.filled(words.size, Row()), placed = List<Row>()
+  for at in order { placed = with_word(placed, words[at]) }
+  for rank, at in order { rows[at] = placed[rank] }
+  rows
+}
+
+// What the next column holds when a word is added to some rows.
+type Step = both | rows_only | word_only
+
+fn with_word(rows: [Row], word: [Sound]) -> List<Row> {
+  steps = best_steps(rows, word)
+  var widened = rows.map(row => spread(row, steps, :word_only))
+  widened.push(spread(word.map(sound => some(sound)), steps, :rows_only))
+  widened
+}
+
+// Lays out one cell for each step, with a gap at every step that's `skipped`.
+fn spread(cells: [Sound?], steps: [Step], skipped: Step) -> Row {
+  var row = List<Sound?>(), next = 0
+  for step in steps {
+    if step == skipped {
+      row.push(none)
+    } else {
+      row.push(cells[next])
+      next += 1
+    }
+  }
+
+  row
+}
+
+const gap_score = -2
+
+// A vowel and a consonant score less than two gaps, so they meet only if a class joins them.
+table pair_score(is_same: Bool, is_same_class: Bool, vowel_count: Int) -> Int {
+  true  | _     | _ => 6
+  false | true  | _ => 4
+  false | false | 2 => 2
+  false | false | 1 => -6
+  false | false | _ => -1
+}
+
+fn cell_score(cell: Sound?, sound: Sound) -> Int {
+  other = cell else return gap_score
+  vowel_count = Int(other.is_vowel) + Int(sound.is_vowel)
+  pair_score(other.phone == sound.phone, other.phone.class == sound.phone.class, vowel_count)
+}
+
+// Needleman-Wunsch, scoring the word against each of the rows. Ties put gaps as late as they can.
+fn best_steps(rows: [Row], word: [Sound]) -> List<Step> {
+  width = rows.first()?.size else 0
+  new_column_score = gap_score * rows.size
+
+  // choices[column][at] starts the best way to align the rows from `column` with the word from
+  // `at`. `later` has the scores of those ways for the next column.
+  var choices = List.filled(width, List.filled(word.size, Step.both))
+  var later = List.filled_by(word.size + 1, at => new_column_score * (word.size - at))
+  for column in reverse 0..width {
+    skip_score = gap_score * rows.count(row => row[column] is not none)
+    var scores = later.map(score => score + skip_score)
+    for at in reverse 0..word.size {
+      paired = later[at + 1] + rows.sum(row => cell_score(row[column], word[at]))
+      inserted = scores[at + 1] + new_column_score
+      best = max(paired, max(scores[at], inserted))
+      if best != paired {
+        choices[column][at] = if best == inserted { :word_only } else { :rows_only }
+      }
+
+      scores[at] = best
+    }
+
+    later = scores
+  }
+
+  follow(choices, word.size)
+}
+
+// Walks from the start of the rows and the word to the end of both.
+fn follow(choices: [List<Step>], word_size: Size) -> List<Step> {
+  var steps = List<Step>(), column = 0, at = 0
+  while column < choices.size or at < word_size {
+    step: Step = if column == choices.size {
+      :word_only
+    } else if at == word_size {
+      :rows_only
+    } else {
+      choices[column][at]
+    }
+
+    steps.push(step)
+    if step != :word_only { column += 1 }
+    if step != :rows_only { at += 1 }
+  }
+
+  steps
+}

@@ -1,0 +1,63 @@
+fn words_of(texts: [Text]) -> List<List<Sound>> {
+  var inventory = sounds.read_classes("""
+    labial: p f
+    dental: t d θ
+    velar: k h
+    front: i e j
+    back: a o u
+    """)
+  texts.map(text => text.words().map(spelling => inventory.sound(spelling)))
+}
+
+fn aligned(texts: [Text]) -> List<Text> {
+  align(words_of(texts)).map(row => row.map(cell => cell?.spelling else "-").join(" "))
+}
+
+expect aligned(["p e d", "f o t"]) == ["p e d", "f o t"]
+expect aligned(["t u θ", "d e n t"]) == ["t u - θ", "d e n t"]
+expect aligned(["k o r d", "h a r t", "k o r"]) == ["k o r d", "h a r t", "k o r -"]
+expect aligned(["e s t a", "s t a r"]) == ["e s t a -", "- s t a r"]
+expect aligned(["p a"]) == ["p a"]
+expect aligned([]).is_empty()
+
+test "a mistyped consonant still faces the one that it replaced" {
+  expect aligned(["p a t", "m a t"]) == ["p a t", "m a t"]
+}
+
+test "a vowel faces a consonant only if they're in one class" {
+  expect aligned(["p a", "p r"]) == ["p - a", "p r -"]
+  expect aligned(["p i", "p j"]) == ["p i", "p j"]
+}
+
+type Letter = p | f | t | a | e | x
+
+test "rows keep their sounds, are equally wide, and leave no column empty" (
+  letters: List<List<Letter>>,
+) {
+  words = words_of(letters.map(word => word.map(letter => copy letter.name).join(" ")))
+  rows = align(words)
+  expect rows.map(row => without_gaps(row)) == words
+  first = rows.first() else return
+  expect rows.all(row => row.size == first.size)
+  for column in 0..first.size { expect rows.any(row => row[column] is not none) }
+}
+
+// Tries every alignment of two words.
+fn best_score(a: [Sound], b: [Sound]) -> Int {
+  if a.is_empty() or b.is_empty() { return gap_score * (a.size + b.size) }
+  with_gap = gap_score + max(best_score(a[1..], b), best_score(a, b[1..]))
+  max(with_gap, cell_score(a[0], b[0]) + best_score(a[1..], b[1..]))
+}
+
+type ShortWord = List<Letter> where it.size <= 5
+
+test "two words get the best score that any alignment has" (a: ShortWord, b: ShortWord) {
+  words = words_of([a, b].map(word => word.map(letter => copy letter.name).join(" ")))
+  rows = align(words)
+  var score = 0
+  for column, cell in rows[0] {
+    score += if rows[1][column] is some(sound) { cell_score(cell, sound) } else { gap_score }
+  }
+
+  expect score == best_score(words[0], words[1])
+}
