@@ -1,14 +1,23 @@
 // Lines up the words of one group. It goes by the sound classes alone and learns nothing from the
 // list, so a group can't make its own matches look regular.
 import ./sounds { Sound }
+import ./word_list { Entry, Group }
 
 // A word with gaps in it.
 pub type Row = List<Sound?>
 
 pub fn without_gaps(row: [Sound?]) -> List<Sound> { row.filter_map(cell => cell) }
 
+// There's a row for each entry.
+pub data AlignedGroup { name: Text, entries: List<Entry>, rows: List<Row> }
+
+pub fn align_group(group: Group) -> AlignedGroup {
+  rows = align(group.entries.map(entry => entry.sounds))
+  AlignedGroup { name: group.name, entries: group.entries, rows }
+}
+
 // Returns a row for each word, in the same order.
-pub fn align(words: [List<Sound>]) -> List<Row> {
+fn align(words: [List<Sound>]) -> List<Row> {
   // Longer words go first, since they lay out the most columns for the others.
   order = words.sorted_indexes((a, b) => a.size > b.size)
   var rows = List.filled(words.size, Row()), placed = List<Row>()
