@@ -1,0 +1,39 @@
+import ./helpers
+import ./word_list
+
+fn comparisons(groups: [Text]) -> List<Comparison> {
+  var found = List<Comparison>()
+  each_comparison(helpers.list_of(groups).groups.map(alignment.align_group), one => found.push(one))
+  found
+}
+
+test "neighbors are found across gaps, and two gaps aren't a match" {
+  groups: List<Text> = ["t a|d a|s t r a"]
+  inventory = helpers.list_of(groups).inventory
+  found = comparisons(groups)
+  expect found.map(one => "{one.languages.0}{one.languages.1}") == ["AB", "AC", "BC"]
+  expect found[0].matches.map(one => one.column) == [1, 3]
+
+  in_a = found[1].matches.map(one => {
+    side = one.halves[0]
+    [side.before, side.phone, side.after]
+      .map(phone => if phone is some(known) { copy inventory.label(known) } else { "." })
+      .join("")
+  })
+
+  expect in_a == ["..t", ".ta", "t.a", "ta."]
+}
+
+test "two words of one language aren't compared" {
+  text = "group,language,sounds\n1,A,p\n1,A,b\n1,B,f"
+  list = word_list.read(text, sounds.read_classes(helpers.classes))
+  var found = List<Comparison>()
+  each_comparison(list.groups.map(alignment.align_group), one => found.push(one))
+  expect found.size == 1 and found[0].matches.map(one => one.witness) == [0, 0]
+}
+
+test "a word pair in two groups counts once, in the larger group" {
+  between = comparisons(["p|f", "p|f|b", "p|b"])[0]
+  expect between.matches.map(one => (one.group, one.witness)) == [(1, 0), (2, 2)]
+  expect between.repeats.map(one => (one.group, one.witness)) == [(0, 0)]
+}
