@@ -3,6 +3,7 @@ import cli
 import io
 import system
 import ./alignment
+import ./matches
 import ./report
 import ./sounds { BadLine }
 import ./word_list { WordList }
@@ -14,6 +15,7 @@ data Options { command: Command }
 
 type Command =
   | align(words: cli.File, classes: cli.File)  // print each group's alignment
+  | count(words: cli.File, classes: cli.File)  // count each correspondence, by context
 
 Options is cli.Cli { command as "COMMAND" }
 
@@ -51,6 +53,14 @@ fn run(command: Command) -> u8 {
   match command {
     :align(words, classes) => {
       print(report.alignments(load(words, classes).groups.map(alignment.align_group)))
+      0
+    }
+    :count(words, classes) => {
+      list = load(words, classes)
+      matches.each_comparison(list.groups.map(alignment.align_group), comparison => {
+        print(report.counts(comparison, list.inventory))
+      })
+
       0
     }
   }

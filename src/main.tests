@@ -1,17 +1,16 @@
 // These tests run the real main on a simulated machine.
 import server/scenarios { CommandResult, run_command, write_file }
-
-const classes = """
-  labial: p b f
-  dental: t d θ
-  sibilant: s
-  nasal: m n
-  vowel: a e i o u
-  """
+import ./helpers { classes }
 
 // Runs a command on a word list with these rows.
 fn run_on(command: Str, rows: Str) -> CommandResult {
   write_file("words", "group,language,sounds\n{rows}")
+  run_command("{command} words classes")
+}
+
+// The same, for groups as `helpers.table_of` takes them.
+fn run_on_groups(command: Str, groups: [Text]) -> CommandResult {
+  write_file("words", helpers.table_of(groups))
   run_command("{command} words classes")
 }
 
@@ -48,5 +47,30 @@ test "a file that can't be used is named, with the line at fault" with scenarios
     write_file("classes", "a: p\nb: p")
     expect run_on("align", "")
       == CommandResult { exit_code: 2, stderr: "soundmatch: classes:2: p is already in [a]\n" }
+  })
+}
+
+test "count gives groups, not occurrences or duplicates" with scenarios {
+  with_tool(() => {
+    expect run_on_groups("count", ["p a p a|f a f", "p a|f a", "p a|f a"]) == CommandResult {
+      stdout: """
+        A ~ B
+          a ~ a in 2 groups
+            A  1  final, after [labial]
+               1  medial, after [labial], before [labial]
+            B  1  final, after [labial]
+               1  medial, after [labial], before [labial]
+          p ~ f in 2 groups
+            A  2  initial, before [vowel]
+               1  medial, after [vowel], before [vowel]
+            B  2  initial, before [vowel]
+               1  final, after [vowel]
+          a ~ - in 1 group
+            A  1  final, after [labial]
+            B  1  final, after [labial]
+
+
+        """,
+    }
   })
 }

@@ -1,0 +1,77 @@
+// Where in a word a match stands. A context is always that of some match, and says how closely
+// another match's neighbors have to resemble that one's.
+import ./matches { Half, Match }
+import ./sounds { Inventory, Phone }
+
+// How much is asked of a neighbor, from least to most. `presence` asks only whether there is one,
+// which gives the position in the word.
+pub type Detail = nothing | presence | class | sound
+
+// A context within one word.
+pub data Scope { before: Detail, after: Detail }
+
+// A scope for each of the two words.
+pub type Context = [Scope; 2]
+
+pub const anywhere = Scope { before: :nothing, after: :nothing }
+
+// The position together with the classes of both neighbors.
+pub const frame = Scope { before: :class, after: :class }
+
+// The frame, and then wider and wider scopes.
+pub const scopes: [Scope; 7] = [
+  frame,
+  Scope { before: :sound, after: :nothing },
+  Scope { before: :nothing, after: :sound },
+  Scope { before: :class, after: :nothing },
+  Scope { before: :nothing, after: :class },
+  Scope { before: :presence, after: :presence },
+  anywhere,
+]
+
+// Which of a match's two words.
+pub type Side = Int where 0 <= it <= 1
+
+// A context that asks nothing of the other word.
+pub fn in_word(side: Side, scope: Scope) -> Context {
+  if side == 0 { [scope, anywhere] } else { [anywhere, scope] }
+}
+
+pub fn shares(subject: Match, other: Match, context: Context) -> Bool {
+  context[0].joins(subject.halves[0], other.halves[0])
+    and context[1].joins(subject.halves[1], other.halves[1])
+}
+
+fn Scope.joins(self, a: Half, b: Half) -> Bool {
+  @before.joins(a.before, b.before) and @after.joins(a.after, b.after)
+}
+
+fn Detail.joins(self, a: Phone?, b: Phone?) -> Bool {
+  match self {
+    :nothing => true
+    :presence => (a is none) == (b is none)
+    :class => a?.class == b?.class
+    :sound => a == b
+  }
+}
+
+// Returns words such as "initial, before [vowel]".
+pub fn Scope.describe(self, half: Half, inventory: Inventory) -> Text {
+  is_initial = @before != :nothing and half.before is none
+  is_final = @after != :nothing and half.after is none
+  var parts = List<Text>()
+  if is_initial { parts.push("initial") }
+  if is_final { parts.push("final") }
+  if parts.is_empty() and @before != :nothing and @after != :nothing { parts.push("medial") }
+  if @before.label(half.before, inventory) is some(label) { parts.push("after {label}") }
+  if @after.label(half.after, inventory) is some(label) { parts.push("before {label}") }
+  if parts.is_empty() { "anywhere" } else { parts.join(", ") }
+}
+
+fn Detail.label(self, neighbor: Phone?, inventory: Inventory) -> Text? {
+  match self {
+    :nothing | :presence => none
+    :class => inventory.class_label(try neighbor)
+    :sound => inventory.label(try neighbor)
+  }
+}
