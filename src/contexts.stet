@@ -37,6 +37,21 @@ pub fn in_word(side: Side, scope: Scope) -> Context {
   if side == 0 { [scope, anywhere] } else { [anywhere, scope] }
 }
 
+// The part of `context` that's also in `scope`, in the word on `side`.
+pub fn narrowed(context: Context, side: Side, scope: Scope) -> Context {
+  var both = context
+  both[side] = Scope {
+    before: stricter(context[side].before, scope.before),
+    after: stricter(context[side].after, scope.after),
+  }
+
+  both
+}
+
+fn stricter(a: Detail, b: Detail) -> Detail {
+  if Int(a) >= Int(b) { a } else { b }
+}
+
 pub fn shares(subject: Match, other: Match, context: Context) -> Bool {
   context[0].joins(subject.halves[0], other.halves[0])
     and context[1].joins(subject.halves[1], other.halves[1])

@@ -1,0 +1,124 @@
+// Weighs one match against what the other groups show for the same two languages.
+import ./contexts { Context, Scope, Side, frame, in_word, scopes, shares }
+import ./matches { Correspondence, Match }
+
+// How many other groups make a correspondence well attested.
+pub type MinSupport = Int where it >= 1
+
+pub type Evidence { by_sounds: Map<Correspondence, List<Match>> }
+
+// In `context`, the sound in the `anchor` word regularly faces something else.
+pub data Conflict {
+  anchor: Side,
+  context: Context,
+  support: Size,          // How many other groups agree with the match in this context.
+  examples: List<Match>,  // The regular correspondence, once for each of its witnesses.
+}
+
+pub type Verdict =
+  | attested                   // It's well attested somewhere, and conflicts with nothing.
+  | undecided                  // It's poorly supported, but there's no pattern for it to break.
+  | irregular(List<Conflict>)  // There's a conflict for one anchor or for each.
+
+pub fn Evidence.new(found: [Match]) -> Evidence {
+  Evidence { by_sounds: found.group_by(one => one.correspondence()) }
+}
+
+// Returns a match from each witness that has one in the subject's context, apart from the subject's
+// own. It stops once it has `enough`.
+fn witnesses(
+  candidates: [Match],
+  subject: Match,
+  context: Context,
+  enough: Int,
+) -> Map<Size, Match> {
+  var found = Map<Size, Match>()
+  for other in candidates {
+    if found.size >= enough { break }
+    if other.witness != subject.witness and shares(subject, other, context) {
+      _ = found.get_or_insert(other.witness, other)
+    }
+  }
+
+  found
+}
+
+// Counts the other groups that show the subject's correspondence in a context, up to `enough`.
+fn Evidence.support(self, subject: Match, context: Context, enough: Int) -> Size {
+  alike = @by_sounds.get(subject.correspondence()) else return 0
+  witnesses(alike, subject, context, enough).size
+}
+
+fn Evidence.attests(self, subject: Match, context: Context, min_support: MinSupport) -> Bool {
+  @support(subject, context, min_support) >= min_support
+}
+
+pub fn Evidence.judge(self, subject: Match, min_support: MinSupport) -> Verdict {
+  if @attests(subject, in_word(0, frame), min_support)
+      or @attests(subject, in_word(1, frame), min_support) {
+    return :attested
+  }
+
+  // Whatever attests the match may be what explains it. So only examples that share all of those
+  // contexts can tell against it.
+  var attested_in: Context = [contexts.anywhere; 2]
+  for side in 0..2 {
+    for scope in scopes[1..] {
+      if @attests(subject, in_word(side, scope), min_support) {
+        attested_in = contexts.narrowed(attested_in, side, scope)
+      }
+    }
+  }
+
+  var conflicts = List<Conflict>()
+  for anchor in 0..2 {
+    if @conflict(subject, anchor, attested_in, min_support) is some(found) { conflicts.push(found) }
+  }
+
+  if not conflicts.is_empty() { return :irregular(conflicts) }
+  if @attests(subject, [contexts.anywhere; 2], min_support) { :attested } else { :undecided }
+}
+
+// Finds the narrowest context inside `within` where the subject is poorly supported, and the
+// anchor's sound has a regular counterpart.
+fn Evidence.conflict(
+  self,
+  subject: Match,
+  anchor: Side,
+  within: Context,
+  min_support: MinSupport,
+) -> Conflict? {
+  // Nothing records where both words have a gap, so a gap has no regular counterpart.
+  if subject.halves[anchor].phone is none { return none }
+  for scope in scopes {
+    context = contexts.narrowed(within, anchor, scope)
+    support = @support(subject, context, min_support)
+    if support >= min_support { continue }
+
+    // With one more than the minimum, each example is well attested by the rest.
+    examples = @strongest_rival(subject, anchor, context)
+    if examples.size > min_support { return Conflict { anchor, context, support, examples } }
+  }
+
+  none
+}
+
+// Returns the witnesses for the commonest other counterpart of the anchor's sound, if any.
+fn Evidence.strongest_rival(self, subject: Match, anchor: Side, context: Context) -> List<Match> {
+  var strongest = List<Match>()
+  for _, candidates in @by_sounds {
+    if candidates.size <= strongest.size or not is_rival(candidates[0], subject, anchor) {
+      continue
+    }
+
+    found = witnesses(candidates, subject, context, candidates.size)
+    if found.size > strongest.size { strongest = found.values() }
+  }
+
+  strongest
+}
+
+fn is_rival(other: Match, subject: Match, anchor: Side) -> Bool {
+  other.halves[anchor].phone == subject.halves[anchor].phone
+    and other.halves[1 - anchor].phone != subject.halves[1 - anchor].phone
+}

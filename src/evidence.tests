@@ -1,0 +1,77 @@
+import ./alignment
+import ./helpers
+
+// Lists the irregular matches between A and B, as "GROUP:COLUMN".
+fn flagged(groups: [Text], min_support: MinSupport = 2) -> List<Text> {
+  var flags = List<Text>()
+  matches.each_comparison(helpers.list_of(groups).groups.map(alignment.align_group), comparison => {
+    evidence = Evidence.new(comparison.matches)
+    for one in comparison.matches + comparison.repeats {
+      if evidence.judge(one, min_support) is :irregular(_) {
+        flags.push("{one.group}:{one.column}")
+      }
+    }
+  })
+
+  flags.sorted()
+}
+
+const p_to_f: List<Text> = ["p a|f a", "p e|f e", "p i|f i"]
+const t_to_th: List<Text> = ["t a|θ a", "t e|θ e", "t i|θ i", "t u|θ u"]
+
+test "an exception to a regular pattern is flagged" {
+  expect flagged(p_to_f).is_empty()
+  expect flagged(p_to_f + ["p o|p o"]) == ["3:0"]
+  expect flagged(p_to_f + ["p o|o"]) == ["3:0"]
+  expect flagged(p_to_f + ["k o|f o"]) == ["3:0"]
+}
+
+test "it takes one more example than the minimum support to make a pattern" {
+  expect flagged(p_to_f[..2] + ["p o|p o"]).is_empty()
+  expect flagged(p_to_f[..2] + ["p o|p o"], 1) == ["2:0"]
+  expect flagged(p_to_f + ["p o|p o"], 3).is_empty()
+}
+
+test "two exceptions are flagged, and three attest each other" {
+  expect flagged(p_to_f + ["p o|p o", "p u|p u"]) == ["3:0", "4:0"]
+  expect flagged(p_to_f + ["p o|p o", "p u|p u", "p o n|p o n"]).is_empty()
+}
+
+test "a group isn't support or an example for itself" {
+  expect flagged(p_to_f + ["p o p o p o|p o p o p o"]) == ["3:0", "3:2", "3:4"]
+  expect flagged(["p a|f a", "p e|f e", "p o p o|f o p o"]).is_empty()
+}
+
+test "copies of a group neither excuse it nor make a pattern" {
+  expect flagged(p_to_f + ["p o|p o", "p o|p o", "p o|p o"]) == ["3:0", "4:0", "5:0"]
+  expect flagged(["p a|f a", "p a|f a", "p a|f a", "p o|p o"]).is_empty()
+}
+
+test "t stays after s, which doesn't excuse it at the start of a word" {
+  after_s: List<Text> = ["s t a|s t a", "s t e|s t e", "s t i|s t i"]
+  expect flagged(t_to_th + after_s).is_empty()
+  expect flagged(t_to_th + after_s + ["t o|t o"]) == ["7:0"]
+}
+
+test "one neighbor can explain a match whose frame is rare" {
+  expect flagged(t_to_th + ["s t a|s t a", "s t r e|s t r e", "i s t|i s t"]).is_empty()
+
+  plain: List<Text> = ["k a|k a", "k o|k o", "k u|k u"]
+  expect flagged(plain + ["k i|tʃ i", "a k i|a tʃ i", "a n k i|a n tʃ i"]).is_empty()
+}
+
+test "so can a neighbor that only one of the words still has" {
+  plain: List<Text> = ["k a|k a", "k o|k o", "k u|k u"]
+  expect flagged(plain + ["k r a|g a", "a k r o|a g o", "a n k r u|a n g u"]).is_empty()
+}
+
+test "so can the position alone" {
+  expect flagged(p_to_f + ["a p o|a b o", "m p r|m b r", "l p s|l b s"]).is_empty()
+}
+
+test "a t between vowels is flagged, though t is regular before those vowels" {
+  softened: List<Text> = ["a t o|a d o", "e t o|e d o", "i t o|i d o"]
+  kept: List<Text> = ["a n t o|a n t o", "e n t o|e n t o", "i n t o|i n t o"]
+  expect flagged(softened + kept).is_empty()
+  expect flagged(softened + kept + ["u t o|u t o"]) == ["6:1"]
+}
