@@ -12,7 +12,13 @@ pub data Conflict {
   anchor: Side,
   context: Context,
   support: Size,          // How many other groups agree with the match in this context.
-  examples: List<Match>,  // The regular correspondence, once for each of its witnesses.
+  rival_support: Size,    // How many show the regular correspondence there instead.
+  examples: List<Match>,  // The regular correspondence, from a different group each time.
+}
+
+// Keeps only the first few examples.
+pub fn Conflict.with_examples(self, count: Size) -> Conflict {
+  Conflict { ..self, examples: @examples.first_items(count) }
 }
 
 pub type Verdict =
@@ -97,7 +103,9 @@ fn Evidence.conflict(
 
     // With one more than the minimum, each example is well attested by the rest.
     examples = @strongest_rival(subject, anchor, context)
-    if examples.size > min_support { return Conflict { anchor, context, support, examples } }
+    if examples.size > min_support {
+      return Conflict { anchor, context, support, rival_support: examples.size, examples }
+    }
   }
 
   none

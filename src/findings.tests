@@ -1,0 +1,42 @@
+import ./helpers
+
+// Lists each finding as "GROUP LANGUAGES COLUMNS CAUSE".
+fn found(groups: [Text]) -> List<Text> {
+  aligned = helpers.list_of(groups).groups.map(alignment.align_group)
+  review(aligned, 2, 3).findings.map(finding => {
+    languages = finding.suspects.map(entry => aligned[finding.group].entries[entry].language)
+    "{finding.group} {languages.join("/")} {finding.columns()} {finding.cause().name}"
+  })
+}
+
+const regular: List<Text> = ["p a t|f a θ|b a d", "p e t|f e θ|b e d", "p i t|f i θ|b i d"]
+
+expect found(regular).is_empty()
+
+test "the entry that disagrees with both of the others is blamed" {
+  expect found(regular + ["p o|g o|b o"]) == ["3 B [0] typing_error"]
+  expect found(regular + ["g o|f o|b o"]) == ["3 A [0] typing_error"]
+}
+
+test "of two words, either may be at fault" {
+  expect found(regular + ["p o||g o"]) == ["3 A/C [0] typing_error"]
+}
+
+test "a kept sound or several odd ones suggest a borrowing" {
+  expect found(regular + ["p o|p o|b o"]) == ["3 B [0] borrowing"]
+  expect found(regular + ["p o t|m o s|b o d"]) == ["3 B [0, 2] borrowing"]
+}
+
+test "two typing errors in one group are told apart" {
+  expect found(regular + ["p o t|g o θ|b o s"]) == ["3 B [0] typing_error", "3 C [2] typing_error"]
+}
+
+test "an entry that's at fault in one column is blamed for a tie in another" {
+  only_a_and_b: List<Text> = ["a n|a m|", "e n|e m|", "i n|i m|"]
+  expect found(regular + only_a_and_b + ["p o n|g o l|b o n"]) == ["6 B [0, 2] borrowing"]
+}
+
+test "the finding with the most clashes comes first" {
+  expect found(regular + ["p o|g o|", "p u|m u|b u"])
+    == ["4 B [0] typing_error", "3 A/B [0] typing_error"]
+}
