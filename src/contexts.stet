@@ -14,19 +14,18 @@ pub data Scope { before: Detail, after: Detail }
 pub type Context = [Scope; 2]
 
 pub const anywhere = Scope { before: :nothing, after: :nothing }
+pub const position = Scope { before: :presence, after: :presence }
 
 // The position together with the classes of both neighbors.
 pub const frame = Scope { before: :class, after: :class }
 
-// The frame, and then wider and wider scopes.
-pub const scopes: [Scope; 7] = [
-  frame,
+// The scopes short of a frame that a sound change may depend on.
+pub const conditions: [Scope; 5] = [
   Scope { before: :sound, after: :nothing },
   Scope { before: :nothing, after: :sound },
   Scope { before: :class, after: :nothing },
   Scope { before: :nothing, after: :class },
-  Scope { before: :presence, after: :presence },
-  anywhere,
+  position,
 ]
 
 // Which of a match's two words.

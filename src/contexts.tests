@@ -9,6 +9,7 @@ test "each scope is described, in the middle of a word and at its start" {
     after: inventory.sound("a").phone,
   }
 
+  scopes = [frame] + conditions.list() + [anywhere]
   expect scopes.map(scope => scope.describe(medial, inventory)).join("|")
     == "medial, after [sibilant], before [vowel]|after s|before a|after [sibilant]|before [vowel]|medial|anywhere"
 

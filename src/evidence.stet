@@ -1,9 +1,11 @@
 // Weighs one match against what the other groups show for the same two languages.
-import ./contexts { Context, Scope, Side, frame, in_word, scopes, shares }
+import ./contexts { Context, Scope, Side, anywhere, frame, in_word, narrowed, position, shares }
 import ./matches { Correspondence, Match }
 
 // How many other groups make a correspondence well attested.
 pub type MinSupport = Int where it >= 1
+
+pub type ExampleCount = Int where it >= 1
 
 pub type Evidence { by_sounds: Map<Correspondence, List<Match>> }
 
@@ -17,7 +19,7 @@ pub data Conflict {
 }
 
 // Keeps only the first few examples.
-pub fn Conflict.with_examples(self, count: Size) -> Conflict {
+pub fn Conflict.with_examples(self, count: ExampleCount) -> Conflict {
   Conflict { ..self, examples: @examples.first_items(count) }
 }
 
@@ -59,34 +61,41 @@ fn Evidence.attests(self, subject: Match, context: Context, min_support: MinSupp
   @support(subject, context, min_support) >= min_support
 }
 
+fn Evidence.attests_in_either(self, subject: Match, scope: Scope, min_support: MinSupport) -> Bool {
+  @attests(subject, in_word(0, scope), min_support)
+    or @attests(subject, in_word(1, scope), min_support)
+}
+
 pub fn Evidence.judge(self, subject: Match, min_support: MinSupport) -> Verdict {
-  if @attests(subject, in_word(0, frame), min_support)
-      or @attests(subject, in_word(1, frame), min_support) {
-    return :attested
+  if @attests_in_either(subject, frame, min_support) { return :attested }
+
+  within = @attesting_context(subject, min_support)
+  var conflicts = List<Conflict>()
+  for anchor in 0..2 {
+    if @conflict(subject, anchor, within, min_support) is some(found) { conflicts.push(found) }
   }
 
-  // Whatever attests the match may be what explains it. So only examples that share all of those
-  // contexts can tell against it.
-  var attested_in: Context = [contexts.anywhere; 2]
+  if not conflicts.is_empty() { return :irregular(conflicts) }
+  if @attests_in_either(subject, anywhere, min_support) { :attested } else { :undecided }
+}
+
+// Where the subject's well-attested conditions overlap. Any of them may be what explains it, so
+// only examples that meet them all can tell against it.
+fn Evidence.attesting_context(self, subject: Match, min_support: MinSupport) -> Context {
+  var overlap: Context = [anywhere; 2]
   for side in 0..2 {
-    for scope in scopes[1..] {
+    for scope in contexts.conditions {
       if @attests(subject, in_word(side, scope), min_support) {
-        attested_in = contexts.narrowed(attested_in, side, scope)
+        overlap = narrowed(overlap, side, scope)
       }
     }
   }
 
-  var conflicts = List<Conflict>()
-  for anchor in 0..2 {
-    if @conflict(subject, anchor, attested_in, min_support) is some(found) { conflicts.push(found) }
-  }
-
-  if not conflicts.is_empty() { return :irregular(conflicts) }
-  if @attests(subject, [contexts.anywhere; 2], min_support) { :attested } else { :undecided }
+  overlap
 }
 
-// Finds the narrowest context inside `within` where the subject is poorly supported, and the
-// anchor's sound has a regular counterpart.
+// Looks for a regular counterpart of the anchor's sound, in wider and wider scopes for as long as
+// the subject is poorly supported in them.
 fn Evidence.conflict(
   self,
   subject: Match,
@@ -96,14 +105,14 @@ fn Evidence.conflict(
 ) -> Conflict? {
   // Nothing records where both words have a gap, so a gap has no regular counterpart.
   if subject.halves[anchor].phone is none { return none }
-  for scope in scopes {
-    context = contexts.narrowed(within, anchor, scope)
-    support = @support(subject, context, min_support)
-    if support >= min_support { continue }
+  for scope in [frame, position, anywhere] {
+    if @attests_in_either(subject, scope, min_support) { return none }
+    context = narrowed(within, anchor, scope)
 
     // With one more than the minimum, each example is well attested by the rest.
     examples = @strongest_rival(subject, anchor, context)
     if examples.size > min_support {
+      support = @support(subject, context, min_support)
       return Conflict { anchor, context, support, rival_support: examples.size, examples }
     }
   }

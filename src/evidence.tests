@@ -75,3 +75,15 @@ test "a t between vowels is flagged, though t is regular before those vowels" {
   expect flagged(softened + kept).is_empty()
   expect flagged(softened + kept + ["u t o|u t o"]) == ["6:1"]
 }
+
+test "a match that's usual in its position is only flagged by examples from its own frame" {
+  softened: List<Text> = ["a t a|a d a", "e t a|e d a", "i t a|i d a"]
+  kept: List<Text> = ["a n t o|a n t o", "e n t o|e n t o", "i n t o|i n t o"]
+  expect flagged(softened + kept + ["o s t a|o s t a"]).is_empty()
+}
+
+test "a frame with no pattern of its own falls back on the position, and then on the whole list" {
+  after_s: List<Text> = ["s t a|s t a", "s t e|s t e", "s t i|s t i"]
+  expect flagged(t_to_th + after_s + ["t r o|t r o"]) == ["7:0"]
+  expect flagged(p_to_f + ["o p|o g"]) == ["3:1"]
+}

@@ -1,6 +1,6 @@
 // Judges every match in the list, and works out which entries the irregular ones point at.
 import ./alignment { AlignedGroup }
-import ./evidence { Conflict, Evidence, MinSupport }
+import ./evidence { Conflict, ExampleCount, Evidence, MinSupport }
 import ./matches { Match }
 
 // An irregular match.
@@ -17,7 +17,11 @@ pub data Finding { group: Size, suspects: List<Size>, clashes: List<Clash> }
 // The findings with the most clashes come first.
 pub data Review { findings: List<Finding>, attested: Int, undecided: Int, irregular: Int }
 
-pub fn review(groups: [AlignedGroup], min_support: MinSupport, max_examples: Size) -> Review {
+pub fn review(
+  groups: [AlignedGroup],
+  min_support: MinSupport,
+  max_examples: ExampleCount,
+) -> Review {
   var by_group = List.filled(groups.size, List<Clash>()), attested = 0, undecided = 0
   matches.each_comparison(groups, comparison => {
     others = Evidence.new(comparison.matches)

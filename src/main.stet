@@ -3,6 +3,8 @@ import cli
 import io
 import system
 import ./alignment
+import ./evidence { ExampleCount, MinSupport }
+import ./findings
 import ./matches
 import ./report
 import ./sounds { BadLine }
@@ -14,10 +16,17 @@ import ./word_list { WordList }
 data Options { command: Command }
 
 type Command =
-  | align(words: cli.File, classes: cli.File)  // print each group's alignment
-  | count(words: cli.File, classes: cli.File)  // count each correspondence, by context
+  | check(words: cli.File, classes: cli.File, Check)  // list the entries that break a pattern
+  | align(words: cli.File, classes: cli.File)         // print each group's alignment
+  | count(words: cli.File, classes: cli.File)         // count each correspondence, by context
+
+data Check {
+  min_support: MinSupport = 2,  // how many other groups make a match well attested
+  examples: ExampleCount = 3,   // how many regular examples to show for each conflict
+}
 
 Options is cli.Cli { command as "COMMAND" }
+Check is cli.Cli
 
 // A run can't go on. This holds the message for the user.
 data Trouble { message: Text }
@@ -51,6 +60,13 @@ fn print(text: Str) {
 
 fn run(command: Command) -> u8 {
   match command {
+    :check(words, classes, check) => {
+      list = load(words, classes)
+      groups = list.groups.map(alignment.align_group)
+      found = findings.review(groups, check.min_support, check.examples)
+      print(report.review(found, groups, list.inventory))
+      if found.findings.is_empty() { 0 } else { 1 }
+    }
     :align(words, classes) => {
       print(report.alignments(load(words, classes).groups.map(alignment.align_group)))
       0

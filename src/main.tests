@@ -74,3 +74,60 @@ test "count gives groups, not occurrences or duplicates" with scenarios {
     }
   })
 }
+
+const regular: List<Text> = ["p a|f a|b a", "p e|f e|b e", "p i n|f i n|b i n"]
+
+test "check shows an odd entry beside the regular examples, and exits with 1" with scenarios {
+  with_tool(() => {
+    expect run_on_groups("check --examples 2", regular + ["p o|o|b o"]) == CommandResult {
+      exit_code: 1,
+      stdout: """
+        3: possible typing error in B (line 12)
+          A   p   o   (line 11)
+          B  [-]  o   (line 12)
+          C   b   o   (line 13)
+          A p ~ B - (A initial, before [vowel])
+            is in 0 other groups, against 3 with p ~ f:
+              0  [p] a  ~  [f] a
+              1  [p] e  ~  [f] e
+          B - ~ C b (C initial, before [vowel])
+            is in 0 other groups, against 3 with f ~ b:
+              0  [f] a  ~  [b] a
+              1  [f] e  ~  [b] e
+
+        1 finding in 4 groups. Sound matches: 10 well attested, 2 irregular, 15 with too little evidence to judge.
+
+        """,
+    }
+  })
+}
+
+test "check exits with 0 if nothing is irregular" with scenarios {
+  with_tool(() => {
+    expect run_on_groups("check", []) == CommandResult {
+      stdout: "0 findings in 0 groups. Sound matches: 0 well attested, 0 irregular, 0 with too little evidence to judge.\n",
+    }
+
+    expect run_on_groups("check", regular).exit_code == 0
+    expect run_on_groups("check --min-support 3", regular + ["p o|o"]).exit_code == 0
+    expect run_on_groups("check --min-support 0", regular).exit_code == 2
+    expect run_on_groups("check --examples 0", regular).exit_code == 2
+  })
+}
+
+test "past three clashes in a column, the rest are only named" with scenarios {
+  var rows = ""
+  for vowel in ["a", "e", "i", "o"] {
+    for language in ["A", "B", "C", "D", "E", "F"] {
+      rows.add(
+        "{vowel},{language},{if vowel == "o" and language == "A" { "g" } else { "p" }} {vowel}\n"
+      )
+    }
+  }
+
+  with_tool(() => {
+    printed = run_on("check", rows).stdout
+    expect printed.count("against 3 with p ~ p") == 3
+    expect printed.contains("  Also irregular: A g ~ E p, A g ~ F p\n")
+  })
+}

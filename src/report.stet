@@ -2,19 +2,28 @@
 import unicode
 import ./alignment { AlignedGroup }
 import ./contexts
+import ./evidence { Conflict }
+import ./findings { Clash, Finding, Review }
 import ./matches { Comparison, Correspondence, Match }
 import ./sounds { Inventory, Phone, Sound }
 import ./word_list { Entry }
 
 pub fn alignments(groups: [AlignedGroup]) -> Text {
-  groups.map(group => "{group.name}\n{alignment_table(group)}").join("\n")
+  groups.map(group => "{group.name}\n{alignment_table(group, [], [])}").join("\n")
 }
 
-fn alignment_table(group: AlignedGroup) -> Text {
+// Marks the suspects' cells in `columns`.
+fn alignment_table(group: AlignedGroup, suspects: [Size], columns: [Size]) -> Text {
   var table = List<List<Text>>()
   for at, entry in group.entries {
     var cells: List<Text> = ["  {entry.language}"]
-    for cell in group.rows[at] { cells.push(spelling(cell)) }
+    for column, cell in group.rows[at] {
+      text = marked(cell, suspects.has(at) and columns.has(column))
+
+      // The space keeps the other sounds of a column in line with one that's in brackets.
+      cells.push(if columns.has(column) and not suspects.has(at) { " {text}" } else { text })
+    }
+
     cells.push(" {line_numbers(entry)}")
     table.push(cells)
   }
@@ -22,7 +31,10 @@ fn alignment_table(group: AlignedGroup) -> Text {
   unicode.format_table(table, [])
 }
 
-fn spelling(cell: Sound?) -> Text { cell?.spelling else sounds.gap }
+fn marked(cell: Sound?, is_marked: Bool) -> Text {
+  spelling = cell?.spelling else sounds.gap
+  if is_marked { "[{spelling}]" } else { spelling }
+}
 
 fn line_numbers(entry: Entry) -> Text {
   noun = if entry.lines.size == 1 { "line" } else { "lines" }
@@ -63,4 +75,94 @@ fn label(correspondence: Correspondence, inventory: Inventory) -> Text {
 
 fn phone_label(phone: Phone?, inventory: Inventory) -> Text {
   if phone is some(known) { inventory.label(known) } else { sounds.gap }
+}
+
+// With many languages, one wrong sound clashes with them all. The rest are only named.
+const clashes_shown_per_column = 3
+
+pub fn review(found: Review, groups: [AlignedGroup], inventory: Inventory) -> Text {
+  var text = ""
+  for finding in found.findings { text.add("{finding_text(finding, groups, inventory)}\n") }
+  text.add("{found.findings.size.with_noun("finding", "findings")}")
+  text.add(" in {groups.size.with_noun("group", "groups")}. Sound matches:")
+  text.add(" {found.attested} well attested, {found.irregular} irregular,")
+  text + " {found.undecided} with too little evidence to judge.\n"
+}
+
+fn finding_text(finding: Finding, groups: [AlignedGroup], inventory: Inventory) -> Text {
+  group = groups[finding.group]
+  suspects =
+    finding.suspects.map(at => "{group.entries[at].language} {line_numbers(group.entries[at])}")
+  var text = "{group.name}: possible {finding.cause().label} in {suspects.join(" or ")}\n"
+  text.add(alignment_table(group, finding.suspects, finding.columns()))
+  for column in finding.columns() {
+    clashes = finding.clashes
+      .filter(clash => clash.subject.column == column)
+      .sorted_by(clash => -clash.conflicts.sum(conflict => conflict.rival_support))
+    shown = clashes.first_items(clashes_shown_per_column)
+    for clash in shown {
+      for conflict in telling_conflicts(clash, finding.suspects) {
+        text.add(conflict_text(clash.subject, conflict, groups, inventory))
+      }
+    }
+
+    rest = clashes[shown.size..].map(clash => pairing(clash.subject, group, inventory))
+    if not rest.is_empty() { text.add("  Also irregular: {rest.join(", ")}\n") }
+  }
+
+  text
+}
+
+// Prefers the conflicts that say what a suspect should have had, which start from its partner.
+fn telling_conflicts(clash: Clash, suspects: [Size]) -> List<Conflict> {
+  telling = clash.conflicts.filter(conflict => {
+    suspects.has(clash.subject.halves[1 - conflict.anchor].entry)
+  })
+
+  if telling.is_empty() { clash.conflicts } else { telling }
+}
+
+fn conflict_text(
+  subject: Match,
+  conflict: Conflict,
+  groups: [AlignedGroup],
+  inventory: Inventory,
+) -> Text {
+  group = groups[subject.group]
+  var settings = List<Text>()
+  for side, half in subject.halves {
+    scope = conflict.context[side]
+    if scope == contexts.anywhere { continue }
+    settings.push("{group.entries[half.entry].language} {scope.describe(half, inventory)}")
+  }
+
+  setting = if settings.is_empty() { "anywhere" } else { settings.join("; ") }
+  rival = label(conflict.examples[0].correspondence(), inventory)
+  var text = "  {pairing(subject, group, inventory)} ({setting})\n"
+  text.add("    is in {conflict.support.with_noun("other group", "other groups")},")
+  text.add(" against {conflict.rival_support} with {rival}:\n")
+  text + unicode.format_table(conflict.examples.map(one => example(one, groups[one.group])), [])
+}
+
+// Returns words such as "English f ~ Latin p".
+fn pairing(subject: Match, group: AlignedGroup, inventory: Inventory) -> Text {
+  subject.halves
+    .map(half => "{group.entries[half.entry].language} {phone_label(half.phone, inventory)}")
+    .join(" ~ ")
+}
+
+// A table row with the group's name and both words.
+fn example(found: Match, group: AlignedGroup) -> List<Text> {
+  words = found.halves.map(half => {
+    var shown = List<Text>()
+    for column, cell in group.rows[half.entry] {
+      if cell is not none or column == found.column {
+        shown.push(marked(cell, column == found.column))
+      }
+    }
+
+    shown.join(" ")
+  })
+
+  ["      {group.name}", words[0], "~", words[1]]
 }
