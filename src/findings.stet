@@ -94,7 +94,16 @@ pub fn Finding.columns(self) -> List<Size> {
 // This is only a hint. A slip of the finger changes one sound to anything at all, while a borrowed
 // word tends to keep the lender's sounds, or to be wrong in several places.
 pub fn Finding.cause(self) -> Cause {
-  keeps_a_sound =
-    @clashes.any(clash => clash.subject.halves[0].phone == clash.subject.halves[1].phone)
-  if keeps_a_sound or @columns().size > 1 { :borrowing } else { :typing_error }
+  pairs = @clashes.map(clash => clash.subject.correspondence())
+  keeps_a_sound = pairs.any(((first, second)) => first == second)
+
+  // A vowel that's typed for a consonant, or the reverse, is aligned as a gap in each word.
+  is_one_place = match @columns()[..] {
+    [_] => true
+    [left, right] =>
+      right == left + 1 and pairs.all(((first, second)) => first is none or second is none)
+    else => false
+  }
+
+  if is_one_place and not keeps_a_sound { :typing_error } else { :borrowing }
 }

@@ -40,3 +40,8 @@ test "the finding with the most clashes comes first" {
   expect found(regular + ["p o|g o|", "p u|m u|b u"])
     == ["4 B [0] typing_error", "3 A/B [0] typing_error"]
 }
+
+test "a vowel typed for a consonant is one mistake, though it takes two columns" {
+  with_a: List<Text> = ["m a|m a|m a", "n a|n a|n a"]
+  expect found(regular + with_a + ["p o|a o|b o"]) == ["5 B [0, 1] typing_error"]
+}
