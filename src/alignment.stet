@@ -6,23 +6,45 @@ import ./word_list { Entry, Group }
 // A word with gaps in it.
 pub type Row = List<Sound?>
 
-pub fn without_gaps(row: [Sound?]) -> List<Sound> { row.filter_map(cell => cell) }
+spec fn without_gaps(row: [Sound?]) -> [Sound] { row.filter_map(cell => cell) }
 
 // There's a row for each entry.
 pub data AlignedGroup { name: Text, entries: List<Entry>, rows: List<Row> }
 
 pub fn align_group(group: Group) -> AlignedGroup {
+  claim result.entries == group.entries and result.rows.size == group.entries.size
+  claim every at, entry in group.entries { without_gaps(result.rows[at]) == entry.sounds }
+  claim every row in result.rows { row.size == result.rows[0].size }
+
   rows = align(group.entries.map(entry => entry.sounds))
   AlignedGroup { name: group.name, entries: group.entries, rows }
 }
 
 // Returns a row for each word, in the same order.
 fn align(words: [List<Sound>]) -> List<Row> {
+  claim result.size == words.size
+  claim every at, word in words { without_gaps(result[at]) == word }
+  claim every row in result { row.size == result[0].size }
+
   // Longer words go first, since they lay out the most columns for the others.
   order = words.sorted_indexes((a, b) => a.size > b.size)
   var rows = List.filled(words.size, Row()), placed = List<Row>()
-  for at in order { placed = with_word(placed, words[at]) }
-  for rank, at in order { rows[at] = placed[rank] }
+  for rank, at in order {
+    invariant placed.size == rank
+    invariant every done, row in placed { without_gaps(row) == words[order[done]] }
+    invariant every row in placed { row.size == placed[0].size }
+
+    placed = with_word(placed, words[at])
+  }
+
+  for rank, at in order {
+    invariant rows.size == words.size
+    invariant every done in 0..rank { rows[order[done]] == placed[done] }
+
+    rows[at] = placed[rank]
+  }
+
+  prove every at in 0..words.size { order.has(at) and rows[at].size == placed[0].size }
   rows
 }
 
@@ -30,6 +52,11 @@ fn align(words: [List<Sound>]) -> List<Row> {
 type Step = both | rows_only | word_only
 
 fn with_word(rows: [Row], word: [Sound]) -> List<Row> {
+  proved require every row in rows { row.size == rows[0].size }
+  claim result.size == rows.size + 1 and without_gaps(result[rows.size]) == word
+  claim every at, row in rows { without_gaps(result[at]) == without_gaps(row) }
+  claim every row in result { row.size == result[0].size }
+
   steps = best_steps(rows, word)
   var widened = rows.map(row => spread(row, steps, :word_only))
   widened.push(spread(word.map(sound => some(sound)), steps, :rows_only))
@@ -38,8 +65,16 @@ fn with_word(rows: [Row], word: [Sound]) -> List<Row> {
 
 // Lays out one cell for each step, with a gap at every step that's `skipped`.
 fn spread(cells: [Sound?], steps: [Step], skipped: Step) -> Row {
+  claim result.size == steps.size
+  claim if steps.count(step => step != skipped) == cells.size {
+    without_gaps(result) == without_gaps(cells)
+  }
+
   var row = List<Sound?>(), next = 0
-  for step in steps {
+  for at, step in steps {
+    invariant row.size == at and next == steps[..at].count(done => done != skipped)
+    invariant next <= cells.size and without_gaps(row) == without_gaps(cells[..next])
+
     if step == skipped {
       row.push(none)
     } else {
@@ -70,6 +105,9 @@ fn cell_score(cell: Sound?, sound: Sound) -> Int {
 
 // Needleman-Wunsch, scoring the word against each of the rows. Ties put gaps as late as they can.
 fn best_steps(rows: [Row], word: [Sound]) -> List<Step> {
+  claim result.count(step => step != :word_only) == (rows.first()?.size else 0)
+  claim result.count(step => step != :rows_only) == word.size
+
   width = rows.first()?.size else 0
   new_column_score = gap_score * rows.size
 
@@ -99,8 +137,14 @@ fn best_steps(rows: [Row], word: [Sound]) -> List<Step> {
 
 // Walks from the start of the rows and the word to the end of both.
 fn follow(choices: [List<Step>], word_size: Size) -> List<Step> {
+  claim result.count(step => step != :word_only) == choices.size
+  claim result.count(step => step != :rows_only) == word_size
+
   var steps = List<Step>(), column = 0, at = 0
   while column < choices.size or at < word_size {
+    invariant steps.count(step => step != :word_only) == column <= choices.size
+    invariant steps.count(step => step != :rows_only) == at <= word_size
+
     step: Step = if column == choices.size {
       :word_only
     } else if at == word_size {

@@ -36,7 +36,7 @@ test "rows keep their sounds, are equally wide, and leave no column empty" (
 ) {
   words = words_of(letters.map(word => word.map(letter => copy letter.name).join(" ")))
   rows = align(words)
-  expect rows.map(row => without_gaps(row)) == words
+  expect rows.map(row => row.filter_map(cell => cell)) == words
   first = rows.first() else return
   expect rows.all(row => row.size == first.size)
   for column in 0..first.size { expect rows.any(row => row[column] is not none) }
