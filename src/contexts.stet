@@ -56,6 +56,13 @@ pub fn shares(subject: Match, other: Match, context: Context) -> Bool {
     and context[1].joins(subject.halves[1], other.halves[1])
 }
 
+// An edge of the word has no class, so this covers the position too.
+pub proof fn a_frame_is_the_neighbors_classes(a: Match, b: Match, side: Side) {
+  claim shares(a, b, in_word(side, frame))
+    == (a.halves[side].before?.class == b.halves[side].before?.class
+      and a.halves[side].after?.class == b.halves[side].after?.class)
+}
+
 fn Scope.joins(self, a: Half, b: Half) -> Bool {
   @before.joins(a.before, b.before) and @after.joins(a.after, b.after)
 }

@@ -7,7 +7,62 @@ pub type MinSupport = Int where it >= 1
 
 pub type ExampleCount = Int where it >= 1
 
-pub type Evidence { by_sounds: Map<Correspondence, List<Match>> }
+pub type Evidence { all: [Match], by_sounds: Map<Correspondence, List<Match>> }
+  claim every one in @all {
+    @by_sounds.get(one.correspondence()) is some(alike) and alike.has(one)
+  }
+  claim every sounds, alike in @by_sounds {
+    every one in alike { @all.has(one) and one.correspondence() == sounds }
+  }
+
+// The witnesses, apart from the subject's own, that have its correspondence in a context. However
+// many matches one of them has, it's here once.
+spec fn Evidence.supporters(self, subject: Match, context: Context) -> SpecSet<Size> {
+  SpecSet.of(@all.filter(other => supports(other, subject, context)).map(other => other.witness))
+}
+
+spec fn supports(other: Match, subject: Match, context: Context) -> Bool {
+  other.witness != subject.witness
+    and other.correspondence() == subject.correspondence()
+    and shares(subject, other, context)
+}
+
+spec fn Evidence.is_attested_in_either(
+  self,
+  subject: Match,
+  scope: Scope,
+  min_support: Int,
+) -> Bool {
+  @supporters(subject, in_word(0, scope)).size() >= min_support
+    or @supporters(subject, in_word(1, scope)).size() >= min_support
+}
+
+// The examples are real, each from a different witness and none from the subject's. In the context,
+// they all give the anchor's sound the same counterpart, which isn't the subject's.
+spec fn Evidence.are_against(
+  self,
+  examples: [Match],
+  subject: Match,
+  anchor: Side,
+  context: Context,
+) -> Bool {
+  examples.all_distinct(example => example.witness) and every example in examples {
+    @all.has(example)
+      and example.witness != subject.witness
+      and shares(subject, example, context)
+      and example.correspondence() == examples[0].correspondence()
+      and example.halves[anchor].phone == subject.halves[anchor].phone
+      and example.correspondence() != subject.correspondence()
+  }
+}
+
+spec fn Evidence.is_fair(self, conflict: Conflict, subject: Match, min_support: Int) -> Bool {
+  conflict.support == @supporters(subject, conflict.context).size()
+    and conflict.support < min_support
+    and conflict.rival_support == conflict.examples.size
+    and conflict.rival_support > min_support
+    and @are_against(conflict.examples, subject, conflict.anchor, conflict.context)
+}
 
 // In `context`, the sound in the `anchor` word regularly faces something else.
 pub data Conflict {
@@ -29,7 +84,9 @@ pub type Verdict =
   | irregular(List<Conflict>)  // There's a conflict for one anchor or for each.
 
 pub fn Evidence.new(found: [Match]) -> Evidence {
-  Evidence { by_sounds: found.group_by(one => one.correspondence()) }
+  claim result.all == found
+
+  Evidence { all: found, by_sounds: found.group_by(one => one.correspondence()) }
 }
 
 // Returns a match from each witness that has one in the subject's context, apart from the subject's
@@ -40,6 +97,18 @@ fn witnesses(
   context: Context,
   enough: Int,
 ) -> Map<Size, Match> {
+  claim every witness, one in result {
+    one.witness == witness
+      and witness != subject.witness
+      and candidates.has(one)
+      and shares(subject, one, context)
+  }
+
+  claim result.size <= max(enough, 0)
+  claim result.size >= enough or every one in candidates {
+    one.witness == subject.witness or not shares(subject, one, context) or result.has(one.witness)
+  }
+
   var found = Map<Size, Match>()
   for other in candidates {
     if found.size >= enough { break }
@@ -52,9 +121,23 @@ fn witnesses(
 }
 
 // Counts the other groups that show the subject's correspondence in a context, up to `enough`.
-fn Evidence.support(self, subject: Match, context: Context, enough: Int) -> Size {
+fn Evidence.support(self, subject: Match, context: Context, enough: MinSupport) -> Size {
+  claim result == min(enough, @supporters(subject, context).size())
+
   alike = @by_sounds.get(subject.correspondence()) else return 0
-  witnesses(alike, subject, context, enough).size
+  found = witnesses(alike, subject, context, enough)
+  spec exact = @supporters(subject, context)
+  proof pigeonhole(found.keys(), witness => witness, exact.keys())
+  prove if found.size < enough { exact.size() <= found.size } by {
+    prove every one in @all {
+      not supports(one, subject, context) or found.has(one.witness)
+    }
+
+    prove every witness in exact.keys() { found.has(witness) }
+    pigeonhole(exact.keys(), witness => witness, found.keys())
+  }
+
+  found.size
 }
 
 fn Evidence.attests(self, subject: Match, context: Context, min_support: MinSupport) -> Bool {
@@ -62,11 +145,18 @@ fn Evidence.attests(self, subject: Match, context: Context, min_support: MinSupp
 }
 
 fn Evidence.attests_in_either(self, subject: Match, scope: Scope, min_support: MinSupport) -> Bool {
+  claim result == @is_attested_in_either(subject, scope, min_support)
+
   @attests(subject, in_word(0, scope), min_support)
     or @attests(subject, in_word(1, scope), min_support)
 }
 
 pub fn Evidence.judge(self, subject: Match, min_support: MinSupport) -> Verdict {
+  claim if @is_attested_in_either(subject, frame, min_support) { result is :attested }
+  claim if result is :irregular(conflicts) {
+    conflicts.size > 0 and every conflict in conflicts { @is_fair(conflict, subject, min_support) }
+  }
+
   if @attests_in_either(subject, frame, min_support) { return :attested }
 
   within = @attesting_context(subject, min_support)
@@ -103,6 +193,8 @@ fn Evidence.conflict(
   within: Context,
   min_support: MinSupport,
 ) -> Conflict? {
+  claim if result is some(found) { @is_fair(found, subject, min_support) }
+
   // Nothing records where both words have a gap, so a gap has no regular counterpart.
   if subject.halves[anchor].phone is none { return none }
   for scope in [frame, position, anywhere] {
@@ -112,6 +204,7 @@ fn Evidence.conflict(
     // With one more than the minimum, each example is well attested by the rest.
     examples = @strongest_rival(subject, anchor, context)
     if examples.size > min_support {
+      proof narrower_has_no_more_support(self, subject, context, in_word(anchor, scope))
       support = @support(subject, context, min_support)
       return Conflict { anchor, context, support, rival_support: examples.size, examples }
     }
@@ -122,8 +215,12 @@ fn Evidence.conflict(
 
 // Returns the witnesses for the commonest other counterpart of the anchor's sound, if any.
 fn Evidence.strongest_rival(self, subject: Match, anchor: Side, context: Context) -> List<Match> {
+  claim @are_against(result, subject, anchor, context)
+
   var strongest = List<Match>()
   for _, candidates in @by_sounds {
+    invariant @are_against(strongest, subject, anchor, context)
+
     if candidates.size <= strongest.size or not is_rival(candidates[0], subject, anchor) {
       continue
     }
@@ -138,4 +235,23 @@ fn Evidence.strongest_rival(self, subject: Match, anchor: Side, context: Context
 fn is_rival(other: Match, subject: Match, anchor: Side) -> Bool {
   other.halves[anchor].phone == subject.halves[anchor].phone
     and other.halves[1 - anchor].phone != subject.halves[1 - anchor].phone
+}
+
+proof fn narrower_has_no_more_support(
+  evidence: Evidence,
+  subject: Match,
+  narrow: Context,
+  wide: Context,
+) {
+  require every other in evidence.all {
+    not shares(subject, other, narrow) or shares(subject, other, wide)
+  }
+
+  claim evidence.supporters(subject, narrow).size() <= evidence.supporters(subject, wide).size()
+
+  pigeonhole(
+    evidence.supporters(subject, narrow).keys(),
+    witness => witness,
+    evidence.supporters(subject, wide).keys(),
+  )
 }
