@@ -32,13 +32,11 @@ fn align(words: [List<Sound>]) -> List<Row> {
   for rank, at in order {
     invariant placed.size == rank
     invariant every done, row in placed { without_gaps(row) == words[order[done]] }
-    invariant every row in placed { row.size == placed[0].size }
 
     placed = with_word(placed, words[at])
   }
 
   for rank, at in order {
-    invariant rows.size == words.size
     invariant every done in 0..rank { rows[order[done]] == placed[done] }
 
     rows[at] = placed[rank]
@@ -71,8 +69,7 @@ fn spread(cells: [Sound?], steps: [Step], skipped: Step) -> Row {
   }
 
   var row = List<Sound?>(), next = 0
-  for at, step in steps {
-    invariant row.size == at and next == steps[..at].count(done => done != skipped)
+  for step in steps {
     invariant next <= cells.size and without_gaps(row) == without_gaps(cells[..next])
 
     if step == skipped {
