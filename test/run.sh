@@ -1,6 +1,7 @@
 #!/bin/sh
 # Tests the output and exit codes of the built program, $PROGRAM. It runs in an empty folder.
-set -eu
+set -e
+set -u
 
 # Runs a command, saves what it prints in the files out and err, and checks its exit code.
 expect_exit() {
@@ -22,6 +23,12 @@ printf 'labial: p f\nvowel: a\n' > classes
 printf 'group,language,sounds\none,A,p a\none,B,f\n' > words
 expect_exit 0 "$PROGRAM" align words classes
 expect_text out 'B  f  -'
+
+sample=$(dirname "$0")/../sample
+expect_exit 1 "$PROGRAM" check "$sample/romance.tsv" "$sample/classes.txt"
+expect_text out 'step: possible typing error in Spanish (line 63)'
+expect_text out 'fame: possible borrowing in Spanish (line 69)'
+expect_text out '2 findings in 24 groups.'
 
 expect_exit 2 "$PROGRAM" align missing classes
 expect_text err 'no such file or folder'
