@@ -3,8 +3,11 @@
 ## Open questions about the spec
 - **What is a context?** Taken as a sound's position together with the classes of both its neighbors,
   in either of the two words. Support there always clears a match. Support in a wider setting, such
-  as "before a vowel", clears it too, unless a narrower part of that setting has a regular pattern of
-  its own. Otherwise t ~ t in `s t a` would hide every borrowed t ~ t at the start of a word.
+  as "before a vowel", clears it too, unless the match is rare in a narrower part of that setting
+  which has a regular pattern of its own. Otherwise t ~ t in `s t a` would hide every borrowed t ~ t
+  at the start of a word.
+- **Is a rare match listed if nothing conflicts with it?** No, since there would be no examples to
+  show. The summary counts it as having too little evidence.
 - **How much is "well attested"?** Taken as two other groups, so three in all. `--min-support`
   changes it.
 - **Is a word that's in two groups a duplicate?** It may be a homophone, so by itself it isn't. The
@@ -18,3 +21,18 @@
 5. Every flag comes with real, regular examples that it conflicts with, and a lone exception to a
    regular pattern is flagged.
 6. The order of my rows doesn't change what's flagged.
+
+## Other rules
+- Names and sounds are compared with their case, but not by how Unicode encodes their accents.
+  Alignments show a word as its first row spelled it.
+- A row with an empty group, language or word, a control character in one, or `-` as a sound stops
+  the run. Blank rows are skipped.
+- A file is tab-separated if its first row has a tab, and then quotes are ordinary characters.
+- A language may have several words in a group. They aren't compared with each other.
+- Of groups that repeat a pair of words, the largest one's alignment is the evidence. All are checked.
+- A vowel is aligned with a consonant only if one class has both. Vowels are known by their IPA
+  letters.
+- A finding names two entries, joined by "or", if they conflict only with each other.
+- It suggests a borrowing if an irregular match has the same sound on both sides, or if the word is
+  irregular in several places. Otherwise it suggests a typing error.
+- It shows a column's three strongest conflicts in full, and only names the rest.
