@@ -30,8 +30,8 @@
 - A file is tab-separated if its first row has a tab, and then quotes are ordinary characters.
 - A language may have several words in a group. They aren't compared with each other.
 - Of groups that repeat a pair of words, the largest one's alignment is the evidence. All are checked.
-- A vowel is aligned with a consonant only if one class has both. Vowels are known by their IPA
-  letters.
+- Alignments keep vowels and consonants apart, unless a class has both. Vowels are known by their
+  IPA letters.
 - A finding names two entries, joined by "or", if they conflict only with each other.
 - It suggests a borrowing if an irregular match has the same sound on both sides, or if the word is
   irregular in several places. Otherwise it suggests a typing error.
