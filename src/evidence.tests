@@ -1,17 +1,16 @@
-import ./alignment
 import ./helpers
 
 // Lists the irregular matches between A and B, as "GROUP:COLUMN".
 fn flagged(groups: [Text], min_support: MinSupport = 2) -> List<Text> {
   var flags = List<Text>()
-  matches.each_comparison(helpers.list_of(groups).groups.map(alignment.align_group), comparison => {
+  for comparison in helpers.comparisons(groups) {
     evidence = Evidence.new(comparison.matches)
     for one in comparison.matches + comparison.repeats {
       if evidence.judge(one, min_support) is :irregular(_) {
         flags.push("{one.group}:{one.column}")
       }
     }
-  })
+  }
 
   flags.sorted()
 }

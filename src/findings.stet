@@ -1,7 +1,7 @@
 // Judges every match in the list, and works out which entries the irregular ones point at.
 import ./alignment { AlignedGroup }
 import ./evidence { Conflict, ExampleCount, Evidence, MinSupport }
-import ./matches { Match }
+import ./matches { Lexicon, Match }
 
 // An irregular match.
 pub data Clash { subject: Match, conflicts: List<Conflict> }
@@ -23,7 +23,9 @@ pub fn review(
   max_examples: ExampleCount,
 ) -> Review {
   var by_group = List.filled(groups.size, List<Clash>()), attested = 0, undecided = 0
-  matches.each_comparison(groups, comparison => {
+  lexicon = Lexicon.new(groups)
+  for languages in lexicon.language_pairs() {
+    comparison = lexicon.compare(languages)
     others = Evidence.new(comparison.matches)
     for subject in comparison.matches + comparison.repeats {
       match others.judge(subject, min_support) {
@@ -35,7 +37,7 @@ pub fn review(
         })
       }
     }
-  })
+  }
 
   irregular = by_group.sum(clashes => clashes.size)
   var findings = List<Finding>()

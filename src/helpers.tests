@@ -1,3 +1,5 @@
+import ./alignment { AlignedGroup }
+import ./matches { Comparison, Lexicon }
 import ./sounds
 import ./word_list { WordList }
 
@@ -11,13 +13,16 @@ pub const classes = """
   vowel: a e i o u
   """
 
-// Writes a word list. Each group is a text such as "p a|f a", with a word for each of the languages
-// A, B and C. Groups are named by their positions.
+// Writes a word list. Each group is a text such as "p a/p o||b a", with the words of the languages
+// A, B and C between bars, and a language's own words between slashes. Groups are named by their
+// positions.
 pub fn table_of(groups: [Text]) -> Text {
   var text = "group,language,sounds\n"
   for name, group in groups {
-    for at, word in group.split('|').list() {
-      if not word.is_empty() { text.add("{name},{["A", "B", "C"][at]},{word}\n") }
+    for at, words in group.split('|').list() {
+      for word in words.split('/') {
+        if not word.is_empty() { text.add("{name},{["A", "B", "C"][at]},{word}\n") }
+      }
     }
   }
 
@@ -26,4 +31,14 @@ pub fn table_of(groups: [Text]) -> Text {
 
 pub fn list_of(groups: [Text]) -> WordList {
   word_list.read(table_of(groups), sounds.read_classes(classes))
+}
+
+pub fn aligned(table: Str) -> List<AlignedGroup> {
+  word_list.read(table, sounds.read_classes(classes)).groups.map(alignment.align_group)
+}
+
+pub fn comparisons(groups: [Text]) -> List<Comparison> {
+  all = aligned(table_of(groups))
+  lexicon = Lexicon.new(all)
+  lexicon.language_pairs().map(languages => lexicon.compare(languages))
 }

@@ -73,9 +73,11 @@ fn run(command: Command) -> u8 {
     }
     :count(words, classes) => {
       list = load(words, classes)
-      matches.each_comparison(list.groups.map(alignment.align_group), comparison => {
-        print(report.counts(comparison, list.inventory))
-      })
+      groups = list.groups.map(alignment.align_group)
+      lexicon = matches.Lexicon.new(groups)
+      for languages in lexicon.language_pairs() {
+        print(report.counts(lexicon.compare(languages), list.inventory))
+      }
 
       0
     }

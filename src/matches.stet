@@ -16,34 +16,28 @@ pub type Correspondence = (Phone?, Phone?)
 
 pub fn Match.correspondence(self) -> Correspondence { (@halves[0].phone, @halves[1].phone) }
 
+pub type Languages = (Text, Text)
+
 // All that two languages share. `repeats` come from word pairs that another group has already
 // given, so they're checked like the rest but are never evidence.
-pub data Comparison { languages: (Text, Text), matches: List<Match>, repeats: List<Match> }
+pub data Comparison { languages: Languages, matches: List<Match>, repeats: List<Match> }
 
-// An entry, by its position among the groups and within its group.
-data Place { group: Size, entry: Size }
+// The groups, indexed so that any two languages can be compared.
+pub type Lexicon {
+  pub readonly groups: [AlignedGroup],
+  // For each language, the groups that it's in, by precedence, with its entries in each.
+  entries: Map<Text, Map<Size, List<Size>>>,
+}
 
-// Passes on each pair of languages that share a group, in order of their names.
-pub fn each_comparison<E>(groups: [AlignedGroup], handle: fn(Comparison) fails E) {
-  var places = List<Place>()
+pub fn Lexicon.new(groups: [AlignedGroup]) -> Lexicon {
+  var entries = Map<Text, Map<Size, List<Size>>>()
   for group in by_precedence(groups) {
-    for entry in 0..groups[group].entries.size { places.push(Place { group, entry }) }
-  }
-
-  by_language = places.group_by(place => groups[place.group].entries[place.entry].language)
-  for first in by_language.keys().sorted() {
-    var by_partner = Map<Text, List<(Place, Size)>>()
-    for place in by_language[first] {
-      for partner, entry in groups[place.group].entries {
-        if entry.language <= first { continue }
-        by_partner.get_or_insert(entry.language, []).push((place, partner))
-      }
-    }
-
-    for second in by_partner.keys().sorted() {
-      handle(compare(groups, (first, second), by_partner[second]))
+    for at, entry in groups[group].entries {
+      entries.get_or_insert(entry.language, Map()).get_or_insert(group, []).push(at)
     }
   }
+
+  Lexicon { groups, entries }
 }
 
 // Two groups may align the same pair of words differently, and only the first one counts. Putting
@@ -56,27 +50,59 @@ fn by_precedence(groups: [AlignedGroup]) -> List<Size> {
   List.filled_by(groups.size, at => Size(at)).sorted_by(at => keys[at])
 }
 
-// Each word pair is an entry, and the position of its partner in the same group.
-fn compare(groups: [AlignedGroup], languages: (Text, Text), pairs: [(Place, Size)]) -> Comparison {
+// Each two languages that share a group, in order of their names.
+pub fn Lexicon.language_pairs(self) -> List<Languages> {
+  var found = Set<(Str, Str)>()
+  for group in @groups {
+    for first in group.entries {
+      for second in group.entries {
+        if first.language < second.language { found.add((first.language[..], second.language[..])) }
+      }
+    }
+  }
+
+  found.keys().sorted().map(((first, second)) => (copy first, copy second))
+}
+
+// Two entries of a group, one in each language.
+data WordPair { group: Size, entries: (Size, Size), forms: (Str, Str) }
+
+fn Lexicon.word_pairs(self, languages: Languages) -> List<WordPair> {
+  partners = @entries[languages.1]
+  var pairs = List<WordPair>()
+  for group, firsts in @entries[languages.0] {
+    seconds = partners.get(group) else continue
+    entries = @groups[group].entries
+    for first in firsts {
+      for second in seconds {
+        forms = (entries[first].form[..], entries[second].form[..])
+        pairs.push(WordPair { group, entries: (first, second), forms })
+      }
+    }
+  }
+
+  pairs
+}
+
+pub fn Lexicon.compare(self, languages: Languages) -> Comparison {
+  pairs = @word_pairs(languages)
   var first_groups = Map<(Str, Str), Size>(), witnesses = graph.UnionFind.new()
   var is_repeat = List<Bool>()
-  for (place, partner) in pairs {
-    entries = groups[place.group].entries
-    forms = (entries[place.entry].form[..], entries[partner].form[..])
-    first_group = first_groups.get_or_insert(forms, place.group)
-    is_repeat.push(first_group != place.group)
-    if first_group != place.group { _ = witnesses.union(first_group, place.group) }
+  for pair in pairs {
+    first_group = first_groups.get_or_insert(pair.forms, pair.group)
+    is_repeat.push(first_group != pair.group)
+    if first_group != pair.group { _ = witnesses.union(first_group, pair.group) }
   }
 
   var comparison = Comparison { languages, matches: [], repeats: [] }
-  for at, (place, partner) in pairs {
-    rows = groups[place.group].rows
-    witness = witnesses.find(place.group)
+  for at, pair in pairs {
+    rows = @groups[pair.group].rows
+    witness = witnesses.find(pair.group)
     edit found = if is_repeat[at] { comparison.repeats } else { comparison.matches }
-    for column in 0..rows[partner].size {
-      halves = [half(rows, place.entry, column), half(rows, partner, column)]
+    for column in 0..rows[pair.entries.0].size {
+      halves = [half(rows, pair.entries.0, column), half(rows, pair.entries.1, column)]
       if halves.all(each => each.phone is none) { continue }
-      found.push(Match { group: place.group, column, witness, halves })
+      found.push(Match { group: pair.group, column, witness, halves })
     }
   }
 

@@ -1,11 +1,4 @@
-import ./helpers
-import ./word_list
-
-fn comparisons(groups: [Text]) -> List<Comparison> {
-  var found = List<Comparison>()
-  each_comparison(helpers.list_of(groups).groups.map(alignment.align_group), one => found.push(one))
-  found
-}
+import ./helpers { comparisons }
 
 test "neighbors are found across gaps, and two gaps aren't a match" {
   groups: List<Text> = ["t a|d a|s t r a"]
@@ -25,10 +18,7 @@ test "neighbors are found across gaps, and two gaps aren't a match" {
 }
 
 test "two words of one language aren't compared" {
-  text = "group,language,sounds\n1,A,p\n1,A,b\n1,B,f"
-  list = word_list.read(text, sounds.read_classes(helpers.classes))
-  var found = List<Comparison>()
-  each_comparison(list.groups.map(alignment.align_group), one => found.push(one))
+  found = comparisons(["p/b|f"])
   expect found.size == 1 and found[0].matches.map(one => one.witness) == [0, 0]
 }
 

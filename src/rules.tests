@@ -2,9 +2,7 @@
 import random
 import ./alignment { AlignedGroup }
 import ./findings
-import ./helpers
-import ./sounds
-import ./word_list
+import ./helpers { aligned }
 
 // Few sounds, so that patterns, exceptions and repeated words all turn up.
 fn random_groups(seed: u64, languages: Int) -> List<Text> {
@@ -31,10 +29,6 @@ fn random_groups(seed: u64, languages: Int) -> List<Text> {
   }
 
   groups
-}
-
-fn aligned(table: Str) -> List<AlignedGroup> {
-  word_list.read(table, sounds.read_classes(helpers.classes)).groups.map(alignment.align_group)
 }
 
 // Each irregular match as (group, column, languages), by the real code.
