@@ -1,6 +1,11 @@
 # Notes
 
 ## Open questions about the spec
+- **What if a group repeats word pairs from two groups that share none?** Rules 3 and 4 pull apart
+  on such a *mixture*. `p o`, `p u` and a group with both may be two groups and a careless copy, or
+  one group and two partial copies, and the list can't say which. Taken as two groups, since counting
+  one would flag a match that three groups with no word in common attest. The price is that copying a
+  group's word pairs into separate new groups splits it, and each part then counts.
 - **What is a context?** Taken as a sound's position together with the classes of both its neighbors,
   in either of the two words. Support there always clears a match. Support in a wider setting, such
   as "before a vowel", clears it too, unless the match is rare in a narrower part of that setting
@@ -11,7 +16,8 @@
 - **How much is "well attested"?** Taken as two other groups, so three in all. `--min-support`
   changes it.
 - **Is a word that's in two groups a duplicate?** It may be a homophone, so by itself it isn't. The
-  same *pair* of words in two groups is, and those groups then count as one for those two languages.
+  same *pair* of words in two groups is, and those groups then count as one for those two languages,
+  unless one is a mixture.
 
 ## Rules that must always hold
 1. Taking the gaps out of an alignment gives back exactly the sounds that I typed.
@@ -30,6 +36,9 @@
 - A file is tab-separated if its first row has a tab, and then quotes are ordinary characters.
 - A language may have several words in a group. They aren't compared with each other.
 - Of groups that repeat a pair of words, the largest one's alignment is the evidence. All are checked.
+- A mixture gives way to the groups that aren't, whatever its size, and counts as one with the first
+  that it repeats, in the order of its words. Its pairs from the others are checked only in those.
+- Words that a group repeats are no new evidence when paired crosswise, but those pairs are checked.
 - Alignments keep vowels and consonants apart, unless a class has both. Vowels are known by their
   IPA letters.
 - A finding names two entries, joined by "or", if they conflict only with each other.

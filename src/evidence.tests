@@ -46,6 +46,29 @@ test "copies of a group neither excuse it nor make a pattern" {
   expect flagged(["p a|f a", "p a|f a", "p a|f a", "p o|p o"]).is_empty()
 }
 
+const p_kept: List<Text> = ["p o|p o", "p u|p u"]
+const both_kept = "p o/p u|p o/p u"
+
+test "a group that repeats word pairs from two others takes no support away" {
+  expect flagged(p_to_f + p_kept + ["p o n|p o n", both_kept]).is_empty()
+  expect flagged(p_to_f + p_kept + ["p o n|p o n", "p o/p u/p u s|p o/p u/p u s"]).is_empty()
+  expect flagged(p_to_f + ["p o|p o", "p a/p e|f a/f e"]) == ["3:0"]
+}
+
+test "nor does it if it's smaller than they are" {
+  larger: List<Text> = ["p o/p o l/p o r|p o/p o m", "p u/p u l/p u r|p u/p u m"]
+  expect flagged(p_to_f + larger + ["p o n|p o n", both_kept]).is_empty()
+}
+
+test "and it adds none, though it pairs their words in new ways" {
+  expect flagged(p_to_f + p_kept + [both_kept]) == ["3:0", "4:0", "5:0", "5:0", "5:0"]
+  expect flagged(["p a|f a", "p e|f e", "p o|p o", "p a/p e|f a/f e"]).is_empty()
+}
+
+test "its new words are still evidence" {
+  expect flagged(p_to_f[..2] + ["p o|p o", "m|m", "s|s", "m/s/p i|m/s/f i"]).has("2:0")
+}
+
 test "t stays after s, which doesn't excuse it at the start of a word" {
   after_s: List<Text> = ["s t a|s t a", "s t e|s t e", "s t i|s t i"]
   expect flagged(t_to_th + after_s).is_empty()

@@ -1,14 +1,13 @@
 // Turns aligned groups into the matches between each two languages.
-import graph
 import ./alignment { AlignedGroup }
 import ./sounds { Phone, Sound }
+import ./witnesses { Cognates, WordPair }
 
 // One word's side of a match. `phone` is none for a gap. Its neighbors are the nearest real sounds,
 // and are none at the edges of the word.
 pub data Half { entry: Size, phone: Phone?, before: Phone?, after: Phone? }
 
-// One column of two aligned words. Support is counted in witnesses. A witness is a group, or
-// several groups that repeat a pair of words, and so aren't independent of each other.
+// One column of two aligned words. Groups that duplicate each other have the same `witness`.
 pub data Match { group: Size, column: Size, witness: Size, halves: [Half; 2] }
 
 // The sounds that face each other in a match.
@@ -64,45 +63,37 @@ pub fn Lexicon.language_pairs(self) -> List<Languages> {
   found.keys().sorted().map(((first, second)) => (copy first, copy second))
 }
 
-// Two entries of a group, one in each language.
-data WordPair { group: Size, entries: (Size, Size), forms: (Str, Str) }
-
-fn Lexicon.word_pairs(self, languages: Languages) -> List<WordPair> {
+// The word pairs of each group that has both languages, by precedence.
+fn Lexicon.cognates(self, languages: Languages) -> List<Cognates> {
   partners = @entries[languages.1]
-  var pairs = List<WordPair>()
+  var all = List<Cognates>()
   for group, firsts in @entries[languages.0] {
     seconds = partners.get(group) else continue
     entries = @groups[group].entries
+    var pairs = List<WordPair>()
     for first in firsts {
       for second in seconds {
         forms = (entries[first].form[..], entries[second].form[..])
-        pairs.push(WordPair { group, entries: (first, second), forms })
+        pairs.push(WordPair { entries: (first, second), forms })
       }
     }
+
+    all.push(Cognates { group, pairs })
   }
 
-  pairs
+  all
 }
 
 pub fn Lexicon.compare(self, languages: Languages) -> Comparison {
-  pairs = @word_pairs(languages)
-  var first_groups = Map<(Str, Str), Size>(), witnesses = graph.UnionFind.new()
-  var is_repeat = List<Bool>()
-  for pair in pairs {
-    first_group = first_groups.get_or_insert(pair.forms, pair.group)
-    is_repeat.push(first_group != pair.group)
-    if first_group != pair.group { _ = witnesses.union(first_group, pair.group) }
-  }
-
   var comparison = Comparison { languages, matches: [], repeats: [] }
-  for at, pair in pairs {
-    rows = @groups[pair.group].rows
-    witness = witnesses.find(pair.group)
-    edit found = if is_repeat[at] { comparison.repeats } else { comparison.matches }
-    for column in 0..rows[pair.entries.0].size {
-      halves = [half(rows, pair.entries.0, column), half(rows, pair.entries.1, column)]
+  for heard in witnesses.testimonies(@cognates(languages)) {
+    rows = @groups[heard.group].rows
+    (first, second) = heard.pair.entries
+    edit found = if heard.is_evidence { comparison.matches } else { comparison.repeats }
+    for column in 0..rows[first].size {
+      halves = [half(rows, first, column), half(rows, second, column)]
       if halves.all(each => each.phone is none) { continue }
-      found.push(Match { group: pair.group, column, witness, halves })
+      found.push(Match { group: heard.group, column, witness: heard.witness, halves })
     }
   }
 

@@ -24,6 +24,6 @@ test "two words of one language aren't compared" {
 
 test "a word pair in two groups counts once, in the larger group" {
   between = comparisons(["p|f", "p|f|b", "p|b"])[0]
-  expect between.matches.map(one => (one.group, one.witness)) == [(1, 0), (2, 2)]
-  expect between.repeats.map(one => (one.group, one.witness)) == [(0, 0)]
+  expect between.matches.map(one => (one.group, one.witness)) == [(1, 1), (2, 2)]
+  expect between.repeats.map(one => (one.group, one.witness)) == [(0, 1)]
 }
