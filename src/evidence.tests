@@ -46,6 +46,14 @@ test "copies of a group neither excuse it nor make a pattern" {
   expect flagged(["p a|f a", "p a|f a", "p a|f a", "p o|p o"]).is_empty()
 }
 
+test "several words in one language don't make their group count twice, and nor does a copy" {
+  doublets = "p o/p u|p o"
+  expect flagged(p_to_f + [doublets, "p o n|p o n"]) == ["3:0", "3:0", "4:0"]
+  expect flagged(p_to_f + [doublets, "p o n|p o n", each(doublets, "p o|p o", "p u|p o")])
+    .has("4:0")
+  expect flagged(["p a/p e|f a/f e", "p i|f i", "p o|p o"]).is_empty()
+}
+
 const p_kept: List<Text> = ["p o|p o", "p u|p u"]
 const both_kept = "p o/p u|p o/p u"
 

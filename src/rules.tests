@@ -5,25 +5,47 @@ import ./findings
 import ./helpers { aligned }
 
 // Few sounds, so that patterns, exceptions and repeated words all turn up.
-fn random_groups(seed: u64, languages: Int) -> List<Text> {
-  var rng = random.new(seed), groups = List<Text>()
-  for _ in 0..5 + rng.below(35) {
-    ancestor = List.filled_by(1 + rng.below(4), _ => ["p", "t", "s", "a", "i"][rng.below(5)])
-    var words = List<Text>()
-    for language in 0..languages {
-      var word = List<Str>()
-      for at, sound in ancestor {
-        is_after_s = at > 0 and ancestor[at - 1] == "s"
-        match rng.below(14) {
-          0 => word.push(["f", "t", "θ", "a"][rng.below(4)])
-          1 if at > 0 => {}
-          else =>
-            word.push(if language == 1 and sound == "t" and not is_after_s { "θ" } else { sound })
-        }
-      }
+fn random_ancestor(edit rng: random.Rng) -> List<Text> {
+  List.filled_by(1 + rng.below(4), _ => copy ["p", "t", "s", "a", "i"][rng.below(5)])
+}
 
-      words.push(word.join(" "))
+fn descendant(edit rng: random.Rng, ancestor: [Text], language: Int) -> Text {
+  var word = List<Str>()
+  for at, sound in ancestor {
+    is_after_s = at > 0 and ancestor[at - 1] == "s"
+    match rng.below(14) {
+      0 => word.push(["f", "t", "θ", "a"][rng.below(4)])
+      1 if at > 0 => {}
+      else => word.push(if language == 1 and sound == "t" and not is_after_s { "θ" } else { sound })
     }
+  }
+
+  word.join(" ")
+}
+
+// Each language has one word in each group.
+fn random_groups(seed: u64, languages: Size) -> List<Text> {
+  var rng = random.new(seed)
+  List.filled_by(5 + rng.below(35), _ => {
+    ancestor = random_ancestor(edit rng)
+    List.filled_by(languages, language => descendant(edit rng, ancestor, language)).join("|")
+  })
+}
+
+// Each of three languages has any number of words in a group, and some groups combine two others.
+fn ragged_groups(seed: u64) -> List<Text> {
+  var rng = random.new(seed), groups = List<Text>()
+  for at in 0..5 + rng.below(25) {
+    if at > 0 and rng.below(6) == 0 {
+      groups.push(combined(groups[rng.below(at)], groups[rng.below(at)]))
+      continue
+    }
+
+    ancestor = random_ancestor(edit rng)
+    words = List.filled_by(3, language => {
+      count = [0, 1, 1, 1, 2, 3][rng.below(6)]
+      List.filled_by(count, _ => descendant(edit rng, ancestor, language)).join("/")
+    })
 
     groups.push(words.join("|"))
   }
@@ -31,14 +53,22 @@ fn random_groups(seed: u64, languages: Int) -> List<Text> {
   groups
 }
 
-// Each irregular match as (group, column, languages), by the real code.
-fn flags(table: Str, min_support: Support = 2) -> List<(Text, Int, Text)> {
+fn combined(a: Str, b: Str) -> Text {
+  List.filled_by(3, at => "{a.split('|').list()[at]}/{b.split('|').list()[at]}").join("|")
+}
+
+// A match's group, its column, and its two words with their languages.
+type Flag = (Text, Int, Text)
+
+// Each irregular match, by the real code.
+fn flags(table: Str, min_support: Support = 2) -> List<Flag> {
   groups = aligned(table)
   found = findings.review(groups, min_support, 1).findings
     .flat_map(finding => finding.clashes.map(clash => {
       group = groups[finding.group]
-      languages = clash.subject.halves.map(half => group.entries[half.entry].language).join("")
-      (copy group.name, Int(clash.subject.column), languages)
+      entries = clash.subject.halves.map(half => group.entries[half.entry])
+      words = entries.map(entry => "{entry.language} {entry.form}").join("|")
+      (copy group.name, Int(clash.subject.column), words)
     }))
 
   found.sorted()
@@ -48,16 +78,65 @@ type Support = Int where 1 <= it <= 3
 
 // A sound in a word, between its neighbors. A gap is "-" and an edge is "#".
 data Spot { before: Text, sound: Text, after: Text }
-data Sighting { group: Text, column: Int, words: Text, spots: [Spot; 2] }
 
-fn sightings(groups: [AlignedGroup]) -> List<Sighting> {
+// `words` start with their languages.
+data Sighting {
+  group: Text,
+  column: Int,
+  words: [Text; 2],
+  witness: Text,
+  is_evidence: Bool,
+  spots: [Spot; 2],
+}
+
+data Pair { words: [Text; 2], rows: [List<Text>; 2] }
+data PlainGroup { name: Text, words: List<Text>, pairs: List<Pair> }
+
+const language_pairs: List<[Text; 2]> = [["A", "B"], ["A", "C"], ["B", "C"]]
+
+fn plain_group(group: AlignedGroup, languages: [Text; 2]) -> PlainGroup {
+  rows = group.rows.map(row => row.map(cell => copy (cell?.spelling else "-")))
+  words = List.filled_by(rows.size, at => {
+    "{group.entries[at].language} {rows[at].filter(cell => cell != "-").join(" ")}"
+  })
+
+  var pairs = List<Pair>()
+  for a, first in words {
+    for b, second in words {
+      if first.starts_with(languages[0]) and second.starts_with(languages[1]) {
+        pairs.push(Pair { words: [first, second], rows: [rows[a], rows[b]] })
+      }
+    }
+  }
+
+  PlainGroup { name: group.name, words, pairs }
+}
+
+fn PlainGroup.has(self, pair: Pair) -> Bool { @pairs.any(own => own.words == pair.words) }
+fn PlainGroup.overlaps(self, other: PlainGroup) -> Bool { @pairs.any(pair => other.has(pair)) }
+
+// Mixtures go last, and otherwise the largest groups go first.
+fn by_precedence(groups: [PlainGroup]) -> List<PlainGroup> {
+  groups.sorted_by(group => {
+    related = groups.filter(other => other.overlaps(group))
+    is_mixture = related.any(a => related.any(b => not a.overlaps(b)))
+    (is_mixture, -group.words.size, group.words, group.name)
+  })
+}
+
+fn sightings(groups: [AlignedGroup], languages: [Text; 2]) -> List<Sighting> {
   var all = List<Sighting>()
-  for group in groups {
-    rows = group.rows.map(row => row.map(cell => copy (cell?.spelling else "-")))
-    words = rows.map(row => row.filter(cell => cell != "-").join(" ")).join("|")
-    for column in 0..rows[0].size {
-      spots = [spot(rows[0], column), spot(rows[1], column)]
-      all.push(Sighting { group: group.name, column, words, spots })
+  for group in by_precedence(groups.map(each => plain_group(each, languages))) {
+    earlier = group.pairs.flat_map(pair => all.filter(one => one.words == pair.words))
+    witness = earlier.first()?.witness else group.name
+    for Pair { words, rows } in group.pairs {
+      if earlier.any(one => one.words == words and one.witness != witness) { continue }
+      is_evidence = any side in 0..2 { earlier.all(one => one.words[side] != words[side]) }
+      for column in 0..rows[0].size {
+        spots = [spot(rows[0], column), spot(rows[1], column)]
+        if spots.all(each => each.sound == "-") { continue }
+        all.push(Sighting { group: group.name, column, words, witness, is_evidence, spots })
+      }
     }
   }
 
@@ -90,17 +169,22 @@ fn have_in_common(a: Spot, b: Spot, shared: Trait) -> Bool {
   }
 }
 
-// How many different word pairs, apart from the subject's, have a sighting like it in these ways.
-fn count_alike(all: [Sighting], subject: Sighting, ways: [(Int, Trait)]) -> Int {
-  alike = all.filter(
-    other => other.words != subject.words and ways.all(((side, shared)) => {
-      have_in_common(other.spots[side], subject.spots[side], shared)
-    })
-  )
-  Set.of(alike.map(other => other.words)).size
+fn count_witnesses(all: [Sighting]) -> Int {
+  Set.of(all.filter(one => one.is_evidence).map(one => one.witness)).size
 }
 
-fn model_flags(all: [Sighting], subject: Sighting, min_support: Int) -> Bool {
+// How many witnesses, apart from the subject's, have a sighting like it in these ways.
+fn count_alike(all: [Sighting], subject: Sighting, ways: [(Int, Trait)]) -> Int {
+  count_witnesses(
+    all.filter(
+      other => other.witness != subject.witness and ways.all(((side, shared)) => {
+        have_in_common(other.spots[side], subject.spots[side], shared)
+      })
+    )
+  )
+}
+
+fn is_irregular(all: [Sighting], subject: Sighting, min_support: Int) -> Bool {
   same =
     all.filter(other => every side in 0..2 { other.spots[side].sound == subject.spots[side].sound })
   var attested = List<(Int, Trait)>()
@@ -129,12 +213,38 @@ fn model_flags(all: [Sighting], subject: Sighting, min_support: Int) -> Bool {
   false
 }
 
+fn model_flags(table: Str, min_support: Int) -> List<Flag> {
+  found = language_pairs.flat_map(languages => {
+    all = sightings(aligned(table), languages)
+    all.filter(one => is_irregular(all, one, min_support))
+  })
+
+  found.map(one => (one.group, one.column, one.words.join("|"))).sorted()
+}
+
 test "two languages get the same flags as in the model" (seed: u64, min_support: Support) {
   table = helpers.table_of(random_groups(seed, 2))
-  all = sightings(aligned(table))
-  expected = all.filter(one => model_flags(all, one, min_support))
-  expect flags(table, min_support)
-    == expected.map(one => (one.group, one.column, copy "AB")).sorted()
+  expect flags(table, min_support) == model_flags(table, min_support)
+}
+
+test "so do three, with missing words and several in a language" (seed: u64, min_support: Support) {
+  set_time_limit(120s)
+  table = helpers.table_of(ragged_groups(seed))
+  expect flags(table, min_support) == model_flags(table, min_support)
+}
+
+test "the ragged lists do have irregular matches, and mixtures" {
+  tables = List.filled_by(20, seed => helpers.table_of(ragged_groups(u64(seed))))
+  expect tables.count(table => not flags(table).is_empty()) >= 10
+
+  // Only a mixture has word pairs that are left for another group.
+  with_mixtures = tables.count(table => {
+    groups = aligned(table)
+    seen = Set.of(sightings(groups, language_pairs[0]).map(one => (one.group, one.words)))
+    seen.size < groups.sum(group => plain_group(group, language_pairs[0]).pairs.size)
+  })
+
+  expect with_mixtures >= 10
 }
 
 test "the random lists do have irregular matches" {
@@ -145,10 +255,12 @@ test "the random lists do have irregular matches" {
 }
 
 test "the order of the rows doesn't matter" (seed: u64) {
-  table = helpers.table_of(random_groups(seed, 3))
-  var lines = table.lines(), rng = random.new(seed)
-  rng.shuffle(edit lines[1..])
-  expect flags(lines.join("\n")) == flags(table)
+  for groups in [random_groups(seed, 3), ragged_groups(seed)] {
+    table = helpers.table_of(groups)
+    var lines = table.lines(), rng = random.new(seed)
+    rng.shuffle(edit lines[1..])
+    expect flags(lines.join("\n")) == flags(table)
+  }
 }
 
 test "repeated rows, and whole or partial copies of groups, change no flag of the originals" (
@@ -164,4 +276,33 @@ test "repeated rows, and whole or partial copies of groups, change no flag of th
   }
 
   expect flags(padded).filter(flag => flag.0.to_int() is not none) == flags(table)
+}
+
+test "nor do copies of some of a ragged group's languages" (seed: u64) {
+  groups = ragged_groups(seed)
+  var rng = random.new(seed)
+  copies = groups.map(
+    group => group.split('|').map(words => if rng.below(4) > 0 { words } else { "" }).join("|")
+  )
+  table = helpers.table_of(groups)
+  var padded = copy table
+  for line in helpers.table_of(copies).lines()[1..] { padded.add("{line}\n!{line}\n~{line}\n") }
+  expect flags(padded).filter(flag => flag.0.to_int() is not none) == flags(table)
+}
+
+test "nor do groups that combine two with no word in common" (seed: u64, min_support: Support) {
+  groups = random_groups(seed, 3)
+  var mixtures = List<Text>(), rng = random.new(seed)
+  for group in groups {
+    mixture = combined(group, groups[rng.below(groups.size)])
+    if mixture.split('|').all(words => Set.of(words.split('/').list()).size == 2) {
+      mixtures.push(mixture)
+    }
+  }
+
+  table = helpers.table_of(groups)
+  var padded = copy table
+  for line in helpers.table_of(mixtures).lines()[1..] { padded.add("!{line}\n") }
+  expect flags(padded, min_support).filter(flag => flag.0.to_int() is not none)
+    == flags(table, min_support)
 }
