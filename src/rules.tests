@@ -1,8 +1,10 @@
 // Tests the rules in NOTES.md on random word lists, against a slow model that works on plain text.
 import random
+import server/scenarios
 import ./alignment { AlignedGroup }
 import ./findings
 import ./helpers { aligned }
+import ./main
 
 // Few sounds, so that patterns, exceptions and repeated words all turn up.
 fn random_ancestor(edit rng: random.Rng) -> List<Text> {
@@ -231,6 +233,59 @@ test "so do three, with missing words and several in a language" (seed: u64, min
   set_time_limit(120s)
   table = helpers.table_of(ragged_groups(seed))
   expect flags(table, min_support) == model_flags(table, min_support)
+}
+
+fn describe_frame(one: Spot) -> Text {
+  after = "after [{class_of(one.before).cut(':').0}]"
+  before = "before [{class_of(one.after).cut(':').0}]"
+  match (one.before == "#", one.after == "#") {
+    (true, true) => "initial, final"
+    (true, false) => "initial, {before}"
+    (false, true) => "final, {after}"
+    (false, false) => "medial, {after}, {before}"
+  }
+}
+
+// Sorts the sightings by a name for each, with the name that has the most witnesses first.
+fn commonest(all: [Sighting], name: fn(Sighting) -> Text) -> List<(Text, List<Sighting>)> {
+  named = all.group_by(name).map((key, found) => (copy key, copy found))
+  named.sorted_by(((key, found)) => (-count_witnesses(found), copy key))
+}
+
+// The lines that `count` prints, without their padding.
+fn model_counts(table: Str) -> List<Text> {
+  var lines = List<Text>()
+  for languages in language_pairs {
+    all = sightings(aligned(table), languages).filter(one => one.is_evidence)
+    if all.is_empty() { continue }
+    lines.push(languages.join(" ~ "))
+    for (sounds, alike) in commonest(all, one => "{one.spots[0].sound} ~ {one.spots[1].sound}") {
+      lines.push("{sounds} in {count_witnesses(alike).with_noun("group", "groups")}")
+      for side, language in languages {
+        for rank, (frame, found) in commonest(alike, one => describe_frame(one.spots[side])) {
+          line = "{count_witnesses(found)} {frame}"
+          lines.push(if rank == 0 { "{language} {line}" } else { line })
+        }
+      }
+    }
+
+    lines.push("")
+  }
+
+  lines
+}
+
+test "count prints the model's tallies" (seed: u64) with scenarios {
+  table = helpers.table_of(ragged_groups(seed))
+  scenarios.run(
+    main.main,
+    autostart: false,
+    files: [("classes", helpers.classes), ("words", table)],
+    () => {
+      printed = scenarios.run_command("count words classes").stdout
+      expect printed.lines().map(line => line.words().list().join(" ")) == model_counts(table)
+    },
+  )
 }
 
 test "the ragged lists do have irregular matches, and mixtures" {
