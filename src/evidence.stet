@@ -7,6 +7,8 @@ pub type MinSupport = Int where it >= 1
 
 pub type ExampleCount = Int where it >= 1
 
+const same_neighbors = Scope { before: :sound, after: :sound }
+
 pub type Evidence { all: [Match], by_sounds: Map<Correspondence, List<Match>> }
   claim every one in @all {
     @by_sounds.get(one.correspondence()) is some(alike) and alike.has(one)
@@ -62,6 +64,34 @@ spec fn Evidence.is_fair(self, conflict: Conflict, subject: Match, min_support: 
     and conflict.rival_support == conflict.examples.size
     and conflict.rival_support > min_support
     and @are_against(conflict.examples, subject, conflict.anchor, conflict.context)
+}
+
+// In the context, more witnesses than the minimum agree on another counterpart for the anchor's
+// sound.
+spec fn Evidence.has_rival(
+  self,
+  subject: Match,
+  anchor: Side,
+  context: Context,
+  min_support: Int,
+) -> Bool {
+  opaque
+  subject.halves[anchor].phone is not none and any examples: List<Match> {
+    examples.size > min_support and @are_against(examples, subject, anchor, context)
+  }
+}
+
+// The subject is poorly supported in `scope`, and either of its sounds has a rival in `context`.
+spec fn Evidence.is_exception(
+  self,
+  subject: Match,
+  scope: Scope,
+  context: Context,
+  min_support: Int,
+) -> Bool {
+  not @is_attested_in_either(subject, scope, min_support)
+    and (@has_rival(subject, 0, context, min_support)
+      or @has_rival(subject, 1, context, min_support))
 }
 
 // In `context`, the sound in the `anchor` word regularly faces something else.
@@ -146,7 +176,10 @@ fn Evidence.attests(self, subject: Match, context: Context, min_support: MinSupp
 
 fn Evidence.attests_in_either(self, subject: Match, scope: Scope, min_support: MinSupport) -> Bool {
   claim result == @is_attested_in_either(subject, scope, min_support)
+  claim if result { @is_attested_in_either(subject, anywhere, min_support) }
 
+  proof narrower_has_no_more_support(self, subject, in_word(0, scope), in_word(0, anywhere))
+  proof narrower_has_no_more_support(self, subject, in_word(1, scope), in_word(1, anywhere))
   @attests(subject, in_word(0, scope), min_support)
     or @attests(subject, in_word(1, scope), min_support)
 }
@@ -155,6 +188,14 @@ pub fn Evidence.judge(self, subject: Match, min_support: MinSupport) -> Verdict 
   claim if @is_attested_in_either(subject, frame, min_support) { result is :attested }
   claim if result is :irregular(conflicts) {
     conflicts.size > 0 and every conflict in conflicts { @is_fair(conflict, subject, min_support) }
+  }
+
+  // A match that's rare in the whole list is flagged if there's a pattern against it anywhere.
+  claim if @is_exception(subject, anywhere, [anywhere; 2], min_support) { result is :irregular(_) }
+
+  // Support in other frames doesn't excuse it from a pattern between its very own neighbors.
+  claim if @is_exception(subject, frame, [same_neighbors; 2], min_support) {
+    result is :irregular(_)
   }
 
   if @attests_in_either(subject, frame, min_support) { return :attested }
@@ -172,9 +213,12 @@ pub fn Evidence.judge(self, subject: Match, min_support: MinSupport) -> Verdict 
 // Where the subject's well-attested conditions overlap. Any of them may be what explains it, so
 // only examples that meet them all can tell against it.
 fn Evidence.attesting_context(self, subject: Match, min_support: MinSupport) -> Context {
+  claim if not @is_attested_in_either(subject, anywhere, min_support) { result == [anywhere; 2] }
+
   var overlap: Context = [anywhere; 2]
   for side in 0..2 {
     for scope in contexts.conditions {
+      proof narrower_has_no_more_support(self, subject, in_word(side, scope), in_word(0, anywhere))
       if @attests(subject, in_word(side, scope), min_support) {
         overlap = narrowed(overlap, side, scope)
       }
@@ -194,6 +238,15 @@ fn Evidence.conflict(
   min_support: MinSupport,
 ) -> Conflict? {
   claim if result is some(found) { @is_fair(found, subject, min_support) }
+  claim if not @is_attested_in_either(subject, anywhere, min_support)
+      and @has_rival(subject, anchor, within, min_support) {
+    result is not none
+  }
+
+  claim if not @is_attested_in_either(subject, frame, min_support)
+      and @has_rival(subject, anchor, [same_neighbors; 2], min_support) {
+    result is not none
+  }
 
   // Nothing records where both words have a gap, so a gap has no regular counterpart.
   if subject.halves[anchor].phone is none { return none }
@@ -216,16 +269,45 @@ fn Evidence.conflict(
 // Returns the witnesses for the commonest other counterpart of the anchor's sound, if any.
 fn Evidence.strongest_rival(self, subject: Match, anchor: Side, context: Context) -> List<Match> {
   claim @are_against(result, subject, anchor, context)
+  claim every examples: List<Match> {
+    if @are_against(examples, subject, anchor, context) { examples.size <= result.size }
+  }
 
   var strongest = List<Match>()
-  for _, candidates in @by_sounds {
+  for sounds, candidates in @by_sounds {
     invariant @are_against(strongest, subject, anchor, context)
+    invariant every examples: List<Match> {
+      if @are_against(examples, subject, anchor, context) and examples.size > strongest.size {
+        _rest.has(examples[0].correspondence())
+      }
+    }
+
+    prove every examples: List<Match> {
+      if @are_against(examples, subject, anchor, context)
+          and examples.size > 0
+          and examples[0].correspondence() == sounds {
+        examples.size <= candidates.size and is_rival(candidates[0], subject, anchor)
+      }
+    } by {
+      pigeonhole(examples, one => one, candidates)
+    }
 
     if candidates.size <= strongest.size or not is_rival(candidates[0], subject, anchor) {
       continue
     }
 
     found = witnesses(candidates, subject, context, candidates.size)
+    prove every examples: List<Match> {
+      if @are_against(examples, subject, anchor, context)
+          and examples.size > 0
+          and examples[0].correspondence() == sounds
+          and found.size < candidates.size {
+        examples.size <= found.size
+      }
+    } by {
+      pigeonhole(examples, one => one.witness, found.keys())
+    }
+
     if found.size > strongest.size { strongest = found.values() }
   }
 
