@@ -64,9 +64,9 @@ pub fn Lexicon.language_pairs(self) -> List<Languages> {
 }
 
 // The word pairs of each group that has both languages, by precedence.
-fn Lexicon.cognates(self, languages: Languages) -> List<Cognates> {
+fn Lexicon.cognates(self, languages: Languages) -> Cognates {
   partners = @entries[languages.1]
-  var all = List<Cognates>()
+  var all = Cognates()
   for group, firsts in @entries[languages.0] {
     seconds = partners.get(group) else continue
     entries = @groups[group].entries
@@ -78,7 +78,7 @@ fn Lexicon.cognates(self, languages: Languages) -> List<Cognates> {
       }
     }
 
-    all.push(Cognates { group, pairs })
+    all[group] = pairs
   }
 
   all

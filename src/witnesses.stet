@@ -7,37 +7,180 @@ pub type Forms = (Str, Str)
 // Two entries of a group, one in each language.
 pub data WordPair { entries: (Size, Size), forms: Forms }
 
-// All of one group's word pairs.
-pub data Cognates { group: Size, pairs: List<WordPair> }
+// Each group's word pairs.
+pub type Cognates = Map<Size, List<WordPair>>
 
 // A word pair that's to be checked. One that isn't evidence only repeats what others have given.
 pub data Testimony { group: Size, pair: WordPair, witness: Size, is_evidence: Bool }
 
-// The first group to give a word pair.
-data Source { group: Size, witness: Size }
+// Neither a group nor a word pair has two witnesses.
+pub spec fn is_consistent(heard: [Testimony]) -> Bool {
+  every a in heard {
+    every b in heard {
+      if a.group == b.group or a.pair.forms == b.pair.forms { a.witness == b.witness }
+    }
+  }
+}
+
+spec fn has_forms(pairs: [WordPair], forms: Forms) -> Bool {
+  any pair in pairs { pair.forms == forms }
+}
+
+spec fn holds(all: Cognates, group: Size, forms: Forms) -> Bool {
+  all.get(group) is some(pairs) and has_forms(pairs, forms)
+}
+
+spec fn overlap(all: Cognates, a: Size, b: Size) -> Bool {
+  any forms: Forms { holds(all, a, forms) and holds(all, b, forms) }
+}
+
+// A mixture shares word pairs with two groups that share none with each other.
+spec fn is_mixture(all: Cognates, group: Size) -> Bool {
+  opaque
+  any a: Size {
+    any b: Size {
+      overlap(all, group, a) and overlap(all, group, b) and not overlap(all, a, b)
+    }
+  }
+}
 
 // Of the groups that have a word pair, the first gives the evidence. But mixtures go last, or the
 // groups that one draws on would all join its witness, and stop supporting each other.
-pub fn testimonies(all: [Cognates]) -> List<Testimony> {
-  holders = holders_of(all)
-  order =
-    List.filled_by(all.size, at => Size(at)).sorted_by(at => is_mixture(all[at], all, holders))
-  var sources = Map<Forms, Source>(), heard = List<Testimony>()
-  for at in order {
-    group = all[at].group
-    repeated = all[at].pairs.filter(pair => sources.has(pair.forms))
-    witness = if repeated.first() is some(pair) { sources[pair.forms].witness } else { group }
-    for pair in all[at].pairs {
-      source = sources.get_or_insert(pair.forms, Source { group, witness })
+pub fn testimonies(all: Cognates) -> List<Testimony> {
+  claim every one in result { all.get(one.group) is some(pairs) and pairs.has(one.pair) }
 
-      // If another witness's pair were checked here too, it would be its own support.
-      if source.witness != witness { continue }
-      is_evidence = source.group == group and not recombines(pair, repeated)
-      heard.push(Testimony { group, pair, witness, is_evidence })
+  claim is_consistent(result)
+
+  // Two groups that share no word pair count separately, unless one is a mixture itself.
+  claim every a in result {
+    every b in result {
+      if a.witness == b.witness {
+        overlap(all, a.group, b.group) or is_mixture(all, a.group) or is_mixture(all, b.group)
+      }
     }
   }
 
-  heard
+  // Every word pair is checked in some group.
+  claim every group, pairs in all { is_heard(all, group, pairs, result) }
+
+  holders = holders_of(all)
+  var hearing = Hearing {}, mixtures = List<Size>()
+  for group, pairs in all {
+    invariant every one in hearing.heard { all.get(one.group) is some(own) and own.has(one.pair) }
+    invariant every one in hearing.heard { not _rest.has(one.group) and is_direct(all, one) }
+    invariant mixtures.all_distinct(each => each)
+    invariant every each in mixtures {
+      all.has(each) and not _rest.has(each) and is_mixture(all, each)
+    }
+
+    invariant every each, own in all {
+      _rest.has(each) or mixtures.has(each) or is_heard(all, each, own, hearing.heard)
+    }
+
+    if links_strangers(all, group, holders) {
+      mixtures.push(group)
+    } else {
+      hearing.hear(group, pairs)
+    }
+  }
+
+  for at, group in mixtures {
+    invariant every one in hearing.heard { all.get(one.group) is some(own) and own.has(one.pair) }
+    invariant every one in hearing.heard { is_direct(all, one) or mixtures[..at].has(one.group) }
+    invariant every each, own in all {
+      mixtures[at..].has(each) or is_heard(all, each, own, hearing.heard)
+    }
+
+    hearing.hear(group, all[group])
+  }
+
+  hearing.heard
+}
+
+spec fn is_heard(all: Cognates, group: Size, pairs: [WordPair], heard: [Testimony]) -> Bool {
+  every pair in pairs {
+    any one in heard {
+      one.pair.forms == pair.forms
+        and (is_repeated(all, group) or one.group == group and one.pair == pair and one.is_evidence)
+    }
+  }
+}
+
+spec fn is_repeated(all: Cognates, group: Size) -> Bool {
+  any other: Size { other != group and overlap(all, group, other) }
+}
+
+spec fn is_direct(all: Cognates, one: Testimony) -> Bool {
+  not is_mixture(all, one.group)
+    and not is_mixture(all, one.witness)
+    and overlap(all, one.witness, one.group)
+}
+
+// The groups that have been taken so far.
+type Hearing { heard: List<Testimony> = [], firsts: Map<Forms, Size> = Map() }
+  claim every forms, at in @firsts { at < @heard.size and @heard[at].pair.forms == forms }
+  claim every one in @heard { @firsts.has(one.pair.forms) }
+  claim is_consistent(@heard)
+
+// It's one of the group's pairs. Its witness is the group, or that of a pair which the group
+// repeats.
+spec fn is_from(one: Testimony, group: Size, pairs: [WordPair], earlier: [Testimony]) -> Bool {
+  one.group == group
+    and pairs.has(one.pair)
+    and (one.witness == group or any other in earlier {
+      other.witness == one.witness and has_forms(pairs, other.pair.forms)
+    })
+}
+
+fn Hearing.hear(edit self, group: Size, pairs: [WordPair]) {
+  from pairs
+
+  proved require every one in @heard { one.group != group }
+  claim every one in old @heard { @heard.has(one) }
+  claim every one in @heard {
+    (old @heard).has(one) or is_from(one, group, pairs, old @heard)
+  }
+
+  claim every pair in pairs {
+    any one in @heard { one.pair.forms == pair.forms }
+  }
+
+  claim if every one in old @heard { not has_forms(pairs, one.pair.forms) } {
+    every pair in pairs {
+      @heard.has(Testimony { group, pair, witness: group, is_evidence: true })
+    }
+  }
+
+  repeated = pairs.filter(pair => @firsts.has(pair.forms))
+  witness = if repeated.first() is some(pair) { @heard[@firsts[pair.forms]].witness } else { group }
+  prove witness == group
+    or any one in @heard { one.witness == witness and has_forms(pairs, one.pair.forms) }
+  prove repeated.is_empty() or any one in @heard { has_forms(pairs, one.pair.forms) }
+  for at, pair in pairs {
+    invariant every forms, place in @firsts {
+      place < @heard.size and @heard[place].pair.forms == forms
+    }
+
+    invariant every one in @heard { @firsts.has(one.pair.forms) }
+    invariant is_consistent(@heard)
+    invariant every one in old @heard { @heard.has(one) }
+    invariant every one in @heard {
+      (old @heard).has(one) or one.group == group and one.witness == witness and pairs.has(one.pair)
+    }
+
+    invariant every done in pairs[..at] { @firsts.has(done.forms) }
+    invariant if repeated.is_empty() {
+      every done in pairs[..at] {
+        @heard.has(Testimony { group, pair: done, witness, is_evidence: true })
+      }
+    }
+
+    first = @firsts.get_or_insert(pair.forms, @heard.size)
+
+    // If another witness's pair were checked here too, it would be its own support.
+    if first < @heard.size and @heard[first].witness != witness { continue }
+    @heard.push(Testimony { group, pair, witness, is_evidence: not recombines(pair, repeated) })
+  }
 }
 
 // Copying two pairs into one group also pairs their words crosswise, which is nothing new.
@@ -46,27 +189,93 @@ fn recombines(pair: WordPair, repeated: [WordPair]) -> Bool {
     and repeated.any(other => other.forms.1 == pair.forms.1)
 }
 
-// For each word pair, the positions of the groups that have it.
-fn holders_of(all: [Cognates]) -> Map<Forms, List<Size>> {
+spec fn is_listed(holders: Map<Forms, List<Size>>, group: Size, forms: Forms) -> Bool {
+  holders.get(forms) is some(groups) and groups.has(group)
+}
+
+spec fn lists_holders(holders: Map<Forms, List<Size>>, all: Cognates) -> Bool {
+  every forms: Forms {
+    every group: Size { is_listed(holders, group, forms) == holds(all, group, forms) }
+  }
+}
+
+// The groups that have each word pair.
+fn holders_of(all: Cognates) -> Map<Forms, List<Size>> {
+  claim lists_holders(result, all)
+
   var holders = Map<Forms, List<Size>>()
-  for at, cognates in all {
-    for pair in cognates.pairs { holders.get_or_insert(pair.forms, []).push(at) }
+  for group, pairs in all {
+    invariant every forms: Forms {
+      every each: Size {
+        is_listed(holders, each, forms) == (holds(all, each, forms) and not _rest.has(each))
+      }
+    }
+
+    spec before = holders
+    for at, pair in pairs {
+      invariant every forms: Forms {
+        every each: Size {
+          is_listed(holders, each, forms)
+            == (is_listed(before, each, forms) or each == group and has_forms(pairs[..at], forms))
+        }
+      }
+
+      holders.get_or_insert(pair.forms, []).push(group)
+    }
   }
 
   holders
 }
 
-// A mixture shares word pairs with two groups that share none with each other.
-fn is_mixture(own: Cognates, all: [Cognates], holders: Map<Forms, List<Size>>) -> Bool {
-  if own.pairs.size < 2 { return false }
-  by_pair = own.pairs.map(pair => holders[pair.forms][..])
-  related = Set.of(by_pair.flat_map(found => found))
+// The groups that have any of a group's word pairs, including itself.
+fn overlapping(all: Cognates, group: Size, holders: Map<Forms, List<Size>>) -> Set<Size> {
+  proved require lists_holders(holders, all)
+  claim every other: Size { result.has(other) == overlap(all, group, other) }
 
-  // One of the two has to lack the commonest pair, so a pile of copies isn't searched pairwise.
-  alike = Set.of(by_pair.max_by(found => found.size) else panic("it has pairs"))
-  related.any(a => not alike.has(a) and related.any(b => not all[a].overlaps(all[b])))
+  var found = Set<Size>()
+  for at, pair in all[group] {
+    invariant every other: Size {
+      found.has(other) == any done in all[group][..at] { holds(all, other, done.forms) }
+    }
+
+    found.extend(holders[pair.forms])
+  }
+
+  found
 }
 
-fn Cognates.overlaps(self, other: Cognates) -> Bool {
-  @pairs.any(own => other.pairs.any(pair => pair.forms == own.forms))
+fn links_strangers(all: Cognates, group: Size, holders: Map<Forms, List<Size>>) -> Bool {
+  proved require lists_holders(holders, all)
+  claim result == is_mixture(all, group)
+
+  if all[group].size < 2 { return false }
+  related = overlapping(all, group, holders)
+
+  // One of the two has to lack the commonest pair, so a pile of copies isn't searched pairwise.
+  commonest = all[group].max_by(pair => holders[pair.forms].size) else panic("it has pairs")
+  for a in related {
+    if all[a].any(pair => pair.forms == commonest.forms) { continue }
+    for b in related {
+      if not share_a_pair(all, a, b) { return true }
+    }
+  }
+
+  prove every a in related {
+    holds(all, a, commonest.forms) or every b in related { overlap(all, a, b) }
+  }
+
+  prove every a: Size {
+    every b: Size {
+      if related.has(a) and related.has(b) { overlap(all, a, b) or overlap(all, b, a) }
+    }
+  }
+
+  false
+}
+
+fn share_a_pair(all: Cognates, a: Size, b: Size) -> Bool {
+  claim result == overlap(all, a, b)
+
+  (own, others) = (all[a][..], all[b][..])
+  own.any(pair => others.any(other => other.forms == pair.forms))
 }
