@@ -1,7 +1,7 @@
 // Turns aligned groups into the matches between each two languages.
 import ./alignment { AlignedGroup }
 import ./sounds { Phone, Sound }
-import ./witnesses { Cognates, WordPair }
+import ./witnesses { Cognates, Testimony, WordPair, is_mixture, overlap }
 
 // One word's side of a match. `phone` is none for a gap. Its neighbors are the nearest real sounds,
 // and are none at the edges of the word.
@@ -19,7 +19,15 @@ pub type Languages = (Text, Text)
 
 // All that two languages share. `repeats` come from word pairs that another group has already
 // given, so they're checked like the rest but are never evidence.
-pub data Comparison { languages: Languages, matches: List<Match>, repeats: List<Match> }
+pub type Comparison {
+  pub readonly languages: Languages,
+  pub readonly matches: List<Match>,
+  pub readonly repeats: List<Match>,
+}
+  // A group has one witness, so leaving out a match's witness leaves out its whole group.
+  claim every a in @matches + @repeats {
+    every b in @matches + @repeats { a.group != b.group or a.witness == b.witness }
+  }
 
 // The groups, indexed so that any two languages can be compared.
 pub type Lexicon {
@@ -63,8 +71,31 @@ pub fn Lexicon.language_pairs(self) -> List<Languages> {
   found.keys().sorted().map(((first, second)) => (copy first, copy second))
 }
 
+spec fn Lexicon.form(self, group: Size, entry: Size) -> Str? {
+  @groups.get(group)?.entries.get(entry)?.form
+}
+
+spec fn Lexicon.is_real(self, group: Size, pair: WordPair) -> Bool {
+  @form(group, pair.entries.0) == pair.forms.0 and @form(group, pair.entries.1) == pair.forms.1
+}
+
+spec fn Lexicon.have_same_words(self, a: Match, b: Match) -> Bool {
+  @form(a.group, a.halves[0].entry) == @form(b.group, b.halves[0].entry)
+    and @form(a.group, a.halves[1].entry) == @form(b.group, b.halves[1].entry)
+}
+
+spec fn Match.is_from(self, heard: Testimony) -> Bool {
+  @group == heard.group
+    and @witness == heard.witness
+    and (@halves[0].entry, @halves[1].entry) == heard.pair.entries
+}
+
 // The word pairs of each group that has both languages, by precedence.
 fn Lexicon.cognates(self, languages: Languages) -> Cognates {
+  claim every group, found in result {
+    every pair in found { @is_real(group, pair) }
+  }
+
   partners = @entries[languages.1]
   var all = Cognates()
   for group, firsts in @entries[languages.0] {
@@ -85,19 +116,54 @@ fn Lexicon.cognates(self, languages: Languages) -> Cognates {
 }
 
 pub fn Lexicon.compare(self, languages: Languages) -> Comparison {
-  var comparison = Comparison { languages, matches: [], repeats: [] }
-  for heard in witnesses.testimonies(@cognates(languages)) {
-    rows = @groups[heard.group].rows
-    (first, second) = heard.pair.entries
-    edit found = if heard.is_evidence { comparison.matches } else { comparison.repeats }
-    for column in 0..rows[first].size {
-      halves = [half(rows, first, column), half(rows, second, column)]
-      if halves.all(each => each.phone is none) { continue }
-      found.push(Match { group: heard.group, column, witness: heard.witness, halves })
+  // A pair of words has the same witness in each group that it's checked in.
+  claim every a in result.matches + result.repeats {
+    every b in result.matches + result.repeats {
+      if @have_same_words(a, b) { a.witness == b.witness }
     }
   }
 
-  comparison
+  // Groups that share no word pair have different witnesses, unless one is a mixture.
+  spec all = @cognates(languages)
+  claim every a in result.matches + result.repeats {
+    every b in result.matches + result.repeats {
+      if a.witness == b.witness {
+        overlap(all, a.group, b.group) or is_mixture(all, a.group) or is_mixture(all, b.group)
+      }
+    }
+  }
+
+  testimonies = witnesses.testimonies(@cognates(languages))
+  var matches = List<Match>(), repeats = List<Match>()
+  for heard in testimonies {
+    invariant every one in matches {
+      any source in testimonies { one.is_from(source) }
+    }
+
+    invariant every one in repeats {
+      any source in testimonies { one.is_from(source) }
+    }
+
+    edit found = if heard.is_evidence { matches } else { repeats }
+    add_matches(edit found, @groups[heard.group].rows, heard)
+  }
+
+  prove every one in matches + repeats {
+    any source in testimonies { one.is_from(source) }
+  }
+
+  Comparison { languages, matches, repeats }
+}
+
+fn add_matches(edit found: List<Match>, rows: [List<Sound?>], heard: Testimony) {
+  claim every one in found { (old found).has(one) or one.is_from(heard) }
+
+  (first, second) = heard.pair.entries
+  for column in 0..rows[first].size {
+    halves = [half(rows, first, column), half(rows, second, column)]
+    if halves.all(each => each.phone is none) { continue }
+    found.push(Match { group: heard.group, column, witness: heard.witness, halves })
+  }
 }
 
 fn half(rows: [List<Sound?>], entry: Size, column: Size) -> Half {

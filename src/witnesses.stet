@@ -30,12 +30,12 @@ spec fn holds(all: Cognates, group: Size, forms: Forms) -> Bool {
   all.get(group) is some(pairs) and has_forms(pairs, forms)
 }
 
-spec fn overlap(all: Cognates, a: Size, b: Size) -> Bool {
+pub spec fn overlap(all: Cognates, a: Size, b: Size) -> Bool {
   any forms: Forms { holds(all, a, forms) and holds(all, b, forms) }
 }
 
 // A mixture shares word pairs with two groups that share none with each other.
-spec fn is_mixture(all: Cognates, group: Size) -> Bool {
+pub spec fn is_mixture(all: Cognates, group: Size) -> Bool {
   opaque
   any a: Size {
     any b: Size {
