@@ -12,7 +12,22 @@ pub table Cause | label: Str {
 }
 
 // `suspects` has one entry of the group, or two if the evidence can't tell which is at fault.
-pub data Finding { group: Size, suspects: List<Size>, clashes: List<Clash> }
+pub type Finding {
+  pub readonly group: Size,
+  pub readonly suspects: List<Size>,
+  pub readonly clashes: List<Clash>,
+}
+  // An entry is only blamed for irregular matches that it's part of.
+  claim @suspects.size > 0 and @clashes.size > 0
+  claim every clash in @clashes {
+    clash.subject.group == @group and every entry in @suspects {
+      clash.subject.halves[0].entry == entry or clash.subject.halves[1].entry == entry
+    }
+  }
+
+spec fn times_reported(findings: [Finding], clash: Clash) -> Int {
+  findings.sum(finding => finding.clashes.count_of(clash))
+}
 
 // The findings with the most clashes come first.
 pub data Review { findings: List<Finding>, attested: Int, undecided: Int, irregular: Int }
@@ -48,45 +63,146 @@ pub fn review(
 
 // Gathers one group's clashes by the entries that they point at.
 fn blame(group: Size, clashes: [Clash]) -> List<Finding> {
+  proved require every clash in clashes { clash.subject.group == group }
+  claim every clash: Clash { times_reported(result, clash) == clashes.count_of(clash) }
+
+  by_column = clashes.group_by(clash => clash.subject.column)
   var shares = List<Finding>()
-  for _, in_column in clashes.group_by(clash => clash.subject.column) {
+  for at, in_column in by_column.values() {
+    invariant every clash: Clash {
+      times_reported(shares, clash)
+        == by_column.entry_list()[..at].sum(done => done.value.count_of(clash))
+    }
+
     shares.append(blame_column(group, in_column))
   }
 
-  // Of two suspects, one that's at fault in another column is taken to be at fault here too.
-  by_suspects = shares.group_by(share => {
-    known = share.suspects.first_where(entry => shares.any(other => other.suspects == [entry]))
-    if known is some(entry) { [entry].list() } else { share.suspects }
-  })
+  prove every clash: Clash {
+    by_column.entry_list().sum(done => done.value.count_of(clash)) == clashes.count_of(clash)
+  } by {
+    sum_by_groups(clashes, each => each.subject.column, by_column, each => Int(each == clash))
+  }
 
-  by_suspects.map((suspects, own) => {
-    Finding { group, suspects, clashes: own.flat_map(share => share.clashes) }
-  })
+  merged(group, shares)
 }
 
-// A clash is between two entries, and doesn't say which is wrong. So this repeatedly blames the
-// entry that's in the most clashes, until none is left.
-fn blame_column(group: Size, clashes: [Clash]) -> List<Finding> {
-  var findings = List<Finding>(), left = clashes.list()
-  while not left.is_empty() {
-    var counts = Map<Size, Int>()
-    for clash in left {
-      for half in clash.subject.halves { counts.increment(half.entry) }
+// Joins the findings of different columns that have the same suspects.
+fn merged(group: Size, shares: [Finding]) -> List<Finding> {
+  proved require every share in shares { share.group == group }
+  claim every clash: Clash {
+    times_reported(result, clash) == times_reported(shares, clash)
+  }
+
+  by_suspects = shares.group_by(share => share.likeliest_suspects(shares))
+  var findings = List<Finding>()
+  for at, part in by_suspects.entry_list() {
+    invariant every clash: Clash {
+      times_reported(findings, clash)
+        == by_suspects.entry_list()[..at].sum(done => times_reported(done.value, clash))
     }
 
-    worst = counts.keys().max_by(entry => counts[entry]) else panic("a clash has entries")
-    own = left.filter(clash => clash.involves(worst))
-    left.retain(clash => not clash.involves(worst))
+    findings.push(joined(group, part.key, part.value))
+  }
 
-    // If there's just one, its other entry explains it just as well.
-    suspects = counts.keys().filter(entry => own.all(clash => clash.involves(entry)))
-    findings.push(Finding { group, suspects: suspects.sorted(), clashes: own })
+  prove every clash: Clash {
+    by_suspects.entry_list().sum(done => times_reported(done.value, clash))
+      == times_reported(shares, clash)
+  } by {
+    sum_by_groups(
+      shares,
+      share => share.likeliest_suspects(shares),
+      by_suspects,
+      share => share.clashes.count_of(clash),
+    )
   }
 
   findings
 }
 
-fn Clash.involves(self, entry: Size) -> Bool { @subject.halves.any(half => half.entry == entry) }
+fn joined(group: Size, suspects: [Size], shares: [Finding]) -> Finding {
+  proved require suspects.size > 0 and shares.size > 0
+  proved require every share in shares {
+    share.group == group and every entry in suspects { share.suspects.has(entry) }
+  }
+
+  claim every clash: Clash {
+    result.clashes.count_of(clash) == times_reported(shares, clash)
+  }
+
+  Finding { group, suspects, clashes: shares.flat_map(share => share.clashes) }
+}
+
+// Of two suspects, one that's at fault in another column is taken to be at fault here too.
+fn Finding.likeliest_suspects(self, shares: [Finding]) -> List<Size> {
+  claim result.size > 0 and every entry in result { @suspects.has(entry) }
+
+  known = @suspects.first_where(entry => shares.any(other => other.suspects == [entry]))
+  if known is some(entry) { [entry] } else { @suspects }
+}
+
+// A clash is between two entries, and doesn't say which is wrong. So this repeatedly blames the
+// entry that's in the most clashes, until none is left.
+fn blame_column(group: Size, clashes: [Clash]) -> List<Finding> {
+  proved require every clash in clashes { clash.subject.group == group }
+  claim every clash: Clash { times_reported(result, clash) == clashes.count_of(clash) }
+
+  var findings = List<Finding>(), left = clashes.list()
+  while not left.is_empty() {
+    invariant every clash in left { clash.subject.group == group }
+    invariant every clash: Clash {
+      times_reported(findings, clash) + left.count_of(clash) == clashes.count_of(clash)
+    }
+
+    findings.push(blame_worst(group, edit left))
+  }
+
+  findings
+}
+
+// Takes out the clashes of the entry that's in the most.
+fn blame_worst(group: Size, edit left: List<Clash>) -> Finding {
+  proved require every clash in left { clash.subject.group == group }
+  claim every clash in left { clash.subject.group == group }
+  claim every clash: Clash {
+    result.clashes.count_of(clash) + left.count_of(clash) == (old left).count_of(clash)
+  }
+
+  counts = counts_by_entry(left)
+  worst = counts.keys().max_by(entry => counts[entry]) else panic("a clash has entries")
+  own = left.filter(clash => clash.involves(worst))
+  left.retain(clash => not clash.involves(worst))
+  proof permutation_partition(
+    old left,
+    clash => clash.involves(worst),
+    clash => not clash.involves(worst),
+  )
+  prove every clash: Clash {
+    own.count_of(clash) + left.count_of(clash) == (old left).count_of(clash)
+  } by {
+    permutation_count_of(own + left, old left, clash)
+  }
+
+  // If there's just one, its other entry explains it just as well.
+  suspects = counts.keys().filter(entry => own.all(clash => clash.involves(entry)))
+  Finding { group, suspects: suspects.sorted(), clashes: own }
+}
+
+fn counts_by_entry(clashes: [Clash]) -> Map<Size, Int> {
+  claim every entry, _ in result {
+    any clash in clashes { clash.involves(entry) }
+  }
+
+  var counts = Map<Size, Int>()
+  for clash in clashes {
+    for half in clash.subject.halves { counts.increment(half.entry) }
+  }
+
+  counts
+}
+
+fn Clash.involves(self, entry: Size) -> Bool {
+  @subject.halves[0].entry == entry or @subject.halves[1].entry == entry
+}
 
 // The columns that have a clash, from left to right.
 pub fn Finding.columns(self) -> List<Size> {
