@@ -105,6 +105,8 @@ pub data Conflict {
 
 // Keeps only the first few examples.
 pub fn Conflict.with_examples(self, count: ExampleCount) -> Conflict {
+  claim result == Conflict { ..self, examples: @examples[..min(count, @examples.size)] }
+
   Conflict { ..self, examples: @examples.first_items(count) }
 }
 

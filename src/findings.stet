@@ -1,10 +1,26 @@
 // Judges every match in the list, and works out which entries the irregular ones point at.
 import ./alignment { AlignedGroup }
-import ./evidence { Conflict, ExampleCount, Evidence, MinSupport }
-import ./matches { Lexicon, Match }
+import ./evidence { Conflict, ExampleCount, Evidence, MinSupport, Verdict }
+import ./matches { Comparison, Languages, Lexicon, Match }
 
 // An irregular match.
-pub data Clash { subject: Match, conflicts: List<Conflict> }
+pub type Clash { pub readonly subject: Match, pub readonly conflicts: List<Conflict> }
+  // It always has examples to show, each from a different group and none from its own.
+  claim @conflicts.size > 0
+    and every conflict in @conflicts { are_from_others(conflict.examples, @subject) }
+
+spec fn are_from_others(examples: [Match], subject: Match) -> Bool {
+  examples.size > 0
+    and examples.all_distinct(example => example.group)
+    and every example in examples { example.group != subject.group }
+}
+
+fn Clash.new(subject: Match, conflicts: [Conflict], max_examples: ExampleCount) -> Clash {
+  proved require conflicts.size > 0
+  proved require every conflict in conflicts { are_from_others(conflict.examples, subject) }
+
+  Clash { subject, conflicts: conflicts.map(conflict => conflict.with_examples(max_examples)) }
+}
 
 pub table Cause | label: Str {
   typing_error  | "typing error"
@@ -37,28 +53,147 @@ pub fn review(
   min_support: MinSupport,
   max_examples: ExampleCount,
 ) -> Review {
-  var by_group = List.filled(groups.size, List<Clash>()), attested = 0, undecided = 0
+  spec judged = Lexicon.new(groups)
+    .language_pairs()
+    .map(languages => verdicts_between(groups, languages, min_support, max_examples))
+  claim every verdicts in judged { verdicts is not none }
+
+  // The findings hold each clash between any two languages once, and nothing else.
+  claim every clash: Clash {
+    times_reported(result.findings, clash)
+      == judged.sum(verdicts => verdicts?.clashes.count_of(clash) else 0)
+  }
+
+  claim result.attested == judged.sum(verdicts => verdicts?.attested else 0)
+  claim result.undecided == judged.sum(verdicts => verdicts?.undecided else 0)
+  claim result.irregular == judged.sum(verdicts => verdicts?.clashes.size else 0)
+
+  var by_group = List.filled(groups.size, List<Clash>()), attested = 0, undecided = 0, irregular = 0
   lexicon = Lexicon.new(groups)
-  for languages in lexicon.language_pairs() {
-    comparison = lexicon.compare(languages)
-    others = Evidence.new(comparison.matches)
-    for subject in comparison.matches + comparison.repeats {
-      match others.judge(subject, min_support) {
-        :attested => attested += 1
-        :undecided => undecided += 1
-        :irregular(conflicts) => by_group[subject.group].push(Clash {
-          subject,
-          conflicts: conflicts.map(conflict => conflict.with_examples(max_examples)),
-        })
-      }
+  for at, languages in lexicon.language_pairs() {
+    invariant every done in judged[..at] { done is not none }
+    invariant is_by_group(by_group)
+    invariant every clash: Clash {
+      by_group.sum(clashes => clashes.count_of(clash))
+        == judged[..at].sum(done => done?.clashes.count_of(clash) else 0)
+    }
+
+    invariant attested == judged[..at].sum(done => done?.attested else 0)
+    invariant undecided == judged[..at].sum(done => done?.undecided else 0)
+    invariant irregular == judged[..at].sum(done => done?.clashes.size else 0)
+
+    verdicts = judge_all(lexicon.compare(languages), min_support, max_examples)
+    attested += verdicts.attested
+    undecided += verdicts.undecided
+    irregular += verdicts.clashes.size
+    file_by_group(edit by_group, verdicts.clashes)
+  }
+
+  Review { findings: blame_all(by_group), attested, undecided, irregular }
+}
+
+// What became of the matches between two languages.
+data Verdicts { clashes: List<Clash>, attested: Int, undecided: Int }
+
+// This and `verdict` are for claims, which read a call that panics as none.
+fn verdicts_between(
+  groups: [AlignedGroup],
+  languages: Languages,
+  min_support: MinSupport,
+  max_examples: ExampleCount,
+) -> Verdicts? {
+  judge_all(Lexicon.new(groups).compare(languages), min_support, max_examples)
+}
+
+fn verdict(comparison: Comparison, subject: Match, min_support: MinSupport) -> Verdict? {
+  Evidence.new(comparison.matches).judge(subject, min_support)
+}
+
+fn judge_all(
+  comparison: Comparison,
+  min_support: MinSupport,
+  max_examples: ExampleCount,
+) -> Verdicts {
+  spec checked = comparison.matches + comparison.repeats
+  claim result.clashes.map(clash => clash.subject)
+    == checked.filter(one => verdict(comparison, one, min_support) is some(:irregular(_)))
+  claim every clash in result.clashes {
+    verdict(comparison, clash.subject, min_support) is some(:irregular(conflicts))
+      and clash.conflicts == conflicts.map(conflict => conflict.with_examples(max_examples))
+  }
+
+  claim result.attested
+    == checked.count(one => verdict(comparison, one, min_support) is some(:attested))
+  claim result.undecided
+    == checked.count(one => verdict(comparison, one, min_support) is some(:undecided))
+
+  evidence = Evidence.new(comparison.matches)
+  var clashes = List<Clash>(), attested = 0, undecided = 0
+  for at, subject in comparison.matches + comparison.repeats {
+    invariant clashes.map(clash => clash.subject)
+      == checked[..at].filter(one => verdict(comparison, one, min_support) is some(:irregular(_)))
+    invariant every clash in clashes {
+      verdict(comparison, clash.subject, min_support) is some(:irregular(conflicts))
+        and clash.conflicts == conflicts.map(conflict => conflict.with_examples(max_examples))
+    }
+
+    invariant attested
+      == checked[..at].count(one => verdict(comparison, one, min_support) is some(:attested))
+    invariant undecided
+      == checked[..at].count(one => verdict(comparison, one, min_support) is some(:undecided))
+
+    match evidence.judge(subject, min_support) {
+      :attested => attested += 1
+      :undecided => undecided += 1
+      :irregular(conflicts) => clashes.push(Clash.new(subject, conflicts, max_examples))
     }
   }
 
-  irregular = by_group.sum(clashes => clashes.size)
+  Verdicts { clashes, attested, undecided }
+}
+
+spec fn is_by_group(by_group: [List<Clash>]) -> Bool {
+  every group, clashes in by_group {
+    every clash in clashes { clash.subject.group == group }
+  }
+}
+
+fn file_by_group(edit by_group: List<List<Clash>>, take clashes: List<Clash>) {
+  proved require is_by_group(by_group)
+  claim is_by_group(by_group)
+  claim every clash: Clash {
+    by_group.sum(own => own.count_of(clash))
+      == (old by_group).sum(own => own.count_of(clash)) + (old clashes).count_of(clash)
+  }
+
+  for at, next in take clashes {
+    invariant is_by_group(by_group)
+    invariant every clash: Clash {
+      by_group.sum(own => own.count_of(clash))
+        == (old by_group).sum(own => own.count_of(clash)) + (old clashes)[..at].count_of(clash)
+    }
+
+    by_group[next.subject.group].push(next)
+  }
+}
+
+fn blame_all(by_group: [List<Clash>]) -> List<Finding> {
+  proved require is_by_group(by_group)
+  claim every clash: Clash {
+    times_reported(result, clash) == by_group.sum(own => own.count_of(clash))
+  }
+
   var findings = List<Finding>()
-  for group, clashes in by_group { findings.append(blame(group, clashes)) }
+  for group, clashes in by_group {
+    invariant every clash: Clash {
+      times_reported(findings, clash) == by_group[..group].sum(own => own.count_of(clash))
+    }
+
+    findings.append(blame(group, clashes))
+  }
+
   findings.sort_by(finding => -finding.clashes.size)
-  Review { findings, attested, undecided, irregular }
+  findings
 }
 
 // Gathers one group's clashes by the entries that they point at.
