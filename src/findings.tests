@@ -25,6 +25,7 @@ test "of two words, either may be at fault" {
 test "a kept sound or several odd ones suggest a borrowing" {
   expect found(regular + ["p o|p o|b o"]) == ["3 B [0] borrowing"]
   expect found(regular + ["p o t|m o s|b o d"]) == ["3 B [0, 2] borrowing"]
+  expect found(regular + ["p o t o p|m o s o m|b o d o b"]) == ["3 B [0, 2, 4] borrowing"]
 }
 
 test "two typing errors in one group are told apart" {
@@ -44,4 +45,13 @@ test "the finding with the most clashes comes first" {
 test "a vowel typed for a consonant is one mistake, though it takes two columns" {
   with_a: List<Text> = ["m a|m a|m a", "n a|n a|n a"]
   expect found(regular + with_a + ["p o|a o|b o"]) == ["5 B [0, 1] typing_error"]
+}
+
+test "of a language's two words, only the odd one is blamed" {
+  groups = helpers.aligned(helpers.table_of(regular + ["p o|f o/g o|b o"]))
+  blamed = review(groups, 2, 3).findings.flat_map(finding => {
+    finding.suspects.map(entry => groups[finding.group].entries[entry].form)
+  })
+
+  expect blamed == ["g o"]
 }

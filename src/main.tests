@@ -131,3 +131,39 @@ test "past three clashes in a column, the rest are only named" with scenarios {
     expect printed.contains("  Also irregular: A g ~ E p, A g ~ F p\n")
   })
 }
+
+test "a pattern from elsewhere in the word is shown, with its gaps" with scenarios {
+  with_tool(() => {
+    expect run_on_groups("check", ["p a|a", "p e|e", "p i|i", "o p|o g"]).stdout == """
+      3: possible typing error in A (line 8) or B (line 9)
+        A  o  [p]   (line 8)
+        B  o  [g]   (line 9)
+        A p ~ B g (anywhere)
+          is in 0 other groups, against 3 with p ~ -:
+            0  [p] a  ~  [-] a
+            1  [p] e  ~  [-] e
+            2  [p] i  ~  [-] i
+
+      1 finding in 4 groups. Sound matches: 3 well attested, 1 irregular, 4 with too little evidence to judge.
+
+      """
+  })
+}
+
+test "an extra sound comes with examples, though none says what should be there" with scenarios {
+  with_tool(() => {
+    printed = run_on_groups("check", regular + ["o|f o|o"]).stdout
+    expect printed.starts_with("3: possible typing error in B (line 12)\n")
+    expect printed.contains("against 3 with p ~ f:") and printed.contains("against 3 with f ~ b:")
+  })
+}
+
+test "a group that only repeats two others changes no finding and no count" with scenarios {
+  six: List<Text> = ["p a|f a", "p e|f e", "p i|f i", "p o|p o", "p u|p u", "p o n|p o n"]
+  seven = six + ["p o/p u|p o/p u"]
+  with_tool(() => {
+    expect run_on_groups("check", six).stdout.starts_with("0 findings in 6 groups.")
+    expect run_on_groups("check", seven).stdout.starts_with("0 findings in 7 groups.")
+    expect run_on_groups("count", seven) == run_on_groups("count", six)
+  })
+}

@@ -315,7 +315,20 @@ test "the order of the rows doesn't matter" (seed: u64) {
     var lines = table.lines(), rng = random.new(seed)
     rng.shuffle(edit lines[1..])
     expect flags(lines.join("\n")) == flags(table)
+    expect blamed(lines.join("\n")) == blamed(table)
   }
+}
+
+// Each finding's group, suspects and cause.
+fn blamed(table: Str) -> List<Text> {
+  groups = aligned(table)
+  found = findings.review(groups, 2, 1).findings.map(finding => {
+    entries = finding.suspects.map(at => groups[finding.group].entries[at])
+    words = entries.map(entry => "{entry.language} {entry.form}")
+    "{groups[finding.group].name} {words} {finding.cause().name}"
+  })
+
+  found.sorted()
 }
 
 test "repeated rows, and whole or partial copies of groups, change no flag of the originals" (

@@ -38,6 +38,11 @@ test "a mistake is reported with its line" {
 
   expect parsed("{header}\n,A,p") fails BadLine { line: 3, message: "the group is missing" }
   expect parsed("{header}1, ,p") fails BadLine { line: 2, message: "the language is missing" }
+  expect parsed("{header}1,A\u{1b},p") fails BadLine {
+    line: 2,
+    message: "the language has a control character",
+  }
+
   expect parsed("{header}1,A, ") fails BadLine { line: 2, message: "there are no sounds" }
   expect parsed("{header}1,A,p - a") fails BadLine { line: 2, .. }
   expect parsed("{header}1,A,\"p") fails BadLine { line: 2, .. }
