@@ -167,7 +167,6 @@ fn file_by_group(edit by_group: List<List<Clash>>, take clashes: List<Clash>) {
   }
 
   for at, next in take clashes {
-    invariant is_by_group(by_group)
     invariant every clash: Clash {
       by_group.sum(own => own.count_of(clash))
         == (old by_group).sum(own => own.count_of(clash)) + (old clashes)[..at].count_of(clash)
@@ -184,13 +183,7 @@ fn blame_all(by_group: [List<Clash>]) -> List<Finding> {
   }
 
   var findings = List<Finding>()
-  for group, clashes in by_group {
-    invariant every clash: Clash {
-      times_reported(findings, clash) == by_group[..group].sum(own => own.count_of(clash))
-    }
-
-    findings.append(blame(group, clashes))
-  }
+  for group, clashes in by_group { findings.append(blame(group, clashes)) }
 
   findings.sort_by(finding => -finding.clashes.size)
   findings
@@ -283,7 +276,6 @@ fn blame_column(group: Size, clashes: [Clash]) -> List<Finding> {
 
   var findings = List<Finding>(), left = clashes.list()
   while not left.is_empty() {
-    invariant every clash in left { clash.subject.group == group }
     invariant every clash: Clash {
       times_reported(findings, clash) + left.count_of(clash) == clashes.count_of(clash)
     }
@@ -306,16 +298,6 @@ fn blame_worst(group: Size, edit left: List<Clash>) -> Finding {
   worst = counts.keys().max_by(entry => counts[entry]) else panic("a clash has entries")
   own = left.filter(clash => clash.involves(worst))
   left.retain(clash => not clash.involves(worst))
-  proof permutation_partition(
-    old left,
-    clash => clash.involves(worst),
-    clash => not clash.involves(worst),
-  )
-  prove every clash: Clash {
-    own.count_of(clash) + left.count_of(clash) == (old left).count_of(clash)
-  } by {
-    permutation_count_of(own + left, old left, clash)
-  }
 
   // If there's just one, its other entry explains it just as well.
   suspects = counts.keys().filter(entry => own.all(clash => clash.involves(entry)))

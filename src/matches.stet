@@ -17,7 +17,7 @@ pub fn Match.correspondence(self) -> Correspondence { (@halves[0].phone, @halves
 
 pub type Languages = (Text, Text)
 
-// All that two languages share. `repeats` come from word pairs that another group has already
+// All that two languages share. `repeats` come from words that other groups have already
 // given, so they're checked like the rest but are never evidence.
 pub type Comparison {
   pub readonly languages: Languages,

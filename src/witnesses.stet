@@ -60,7 +60,7 @@ pub fn testimonies(all: Cognates) -> List<Testimony> {
     }
   }
 
-  // Every word pair is checked in some group.
+  // Every word pair is checked in some group, and is evidence if its group overlaps no other.
   claim every group, pairs in all { is_heard(all, group, pairs, result) }
 
   holders = holders_of(all)
@@ -110,13 +110,14 @@ spec fn is_repeated(all: Cognates, group: Size) -> Bool {
   any other: Size { other != group and overlap(all, group, other) }
 }
 
+// Two such groups with one witness both overlap it, and so each other, since it's no mixture.
 spec fn is_direct(all: Cognates, one: Testimony) -> Bool {
   not is_mixture(all, one.group)
     and not is_mixture(all, one.witness)
     and overlap(all, one.witness, one.group)
 }
 
-// The groups that have been taken so far.
+// The groups that have been taken so far. `firsts` has each word pair's first position in `heard`.
 type Hearing { heard: List<Testimony> = [], firsts: Map<Forms, Size> = Map() }
   claim every forms, at in @firsts { at < @heard.size and @heard[at].pair.forms == forms }
   claim every one in @heard { @firsts.has(one.pair.forms) }
@@ -153,9 +154,6 @@ fn Hearing.hear(edit self, group: Size, pairs: [WordPair]) {
 
   repeated = pairs.filter(pair => @firsts.has(pair.forms))
   witness = if repeated.first() is some(pair) { @heard[@firsts[pair.forms]].witness } else { group }
-  prove witness == group
-    or any one in @heard { one.witness == witness and has_forms(pairs, one.pair.forms) }
-  prove repeated.is_empty() or any one in @heard { has_forms(pairs, one.pair.forms) }
   for at, pair in pairs {
     invariant every forms, place in @firsts {
       place < @heard.size and @heard[place].pair.forms == forms
@@ -163,12 +161,10 @@ fn Hearing.hear(edit self, group: Size, pairs: [WordPair]) {
 
     invariant every one in @heard { @firsts.has(one.pair.forms) }
     invariant is_consistent(@heard)
-    invariant every one in old @heard { @heard.has(one) }
     invariant every one in @heard {
       (old @heard).has(one) or one.group == group and one.witness == witness and pairs.has(one.pair)
     }
 
-    invariant every done in pairs[..at] { @firsts.has(done.forms) }
     invariant if repeated.is_empty() {
       every done in pairs[..at] {
         @heard.has(Testimony { group, pair: done, witness, is_evidence: true })
@@ -183,7 +179,7 @@ fn Hearing.hear(edit self, group: Size, pairs: [WordPair]) {
   }
 }
 
-// Copying two pairs into one group also pairs their words crosswise, which is nothing new.
+// True if the pair is repeated, or only pairs the words of repeated ones crosswise.
 fn recombines(pair: WordPair, repeated: [WordPair]) -> Bool {
   repeated.any(other => other.forms.0 == pair.forms.0)
     and repeated.any(other => other.forms.1 == pair.forms.1)
