@@ -75,6 +75,13 @@ test "count gives groups, not occurrences or duplicates" with scenarios {
   })
 }
 
+test "count takes groups that repeat a word pair as one, even in their other words" with scenarios {
+  with_tool(() => {
+    printed = run_on_groups("count", ["p a/p e|f a", "p a/p i|f a"]).stdout
+    expect printed.contains("  p ~ f in 1 group\n")
+  })
+}
+
 const regular: List<Text> = ["p a|f a|b a", "p e|f e|b e", "p i n|f i n|b i n"]
 
 test "check shows an odd entry beside the regular examples, and exits with 1" with scenarios {
