@@ -37,7 +37,8 @@
 - A language may have several words in a group. They aren't compared with each other.
 - Of groups that repeat a pair of words, the largest one's alignment is the evidence. All are checked.
 - A mixture gives way to the groups that aren't, whatever its size, and counts as one with the first
-  that it repeats, in the order of its words. Its pairs from the others are checked only in those.
+  that it repeats, in the order of its words. Its pairs from the others are checked only in those,
+  and its new pairs may support them.
 - Words that a group repeats are no new evidence when paired crosswise, but those pairs are checked.
 - Alignments keep vowels and consonants apart, unless a class has both. Vowels are known by their
   IPA letters.
