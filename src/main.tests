@@ -174,3 +174,19 @@ test "a group that only repeats two others changes no finding and no count" with
     expect run_on_groups("count", seven) == run_on_groups("count", six)
   })
 }
+
+test "a file whose lines end with a lone CR is refused, and isn't read as one line" with scenarios {
+  with_tool(() => {
+    write_file("words", "group\tlanguage\tsounds\tnote\r1\tA\tp a\tx\r1\tB\tf a\ty\r")
+    expect run_command("check words classes") == CommandResult {
+      exit_code: 2,
+      stderr: "soundmatch: words:1: a line has to end with LF or CR LF\n",
+    }
+
+    write_file("classes", "labial: p f\rvowel: a\r")
+    expect run_on_groups("check", ["p a|f a"]) == CommandResult {
+      exit_code: 2,
+      stderr: "soundmatch: classes:1: a line has to end with LF or CR LF\n",
+    }
+  })
+}
