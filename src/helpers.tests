@@ -13,6 +13,18 @@ pub const classes = """
   vowel: a e i o u
   """
 
+// All that Unicode takes as the end of a line.
+pub const line_ends: List<Text> = [
+  "\n",
+  "\r\n",
+  "\r",
+  "\u{b}",
+  "\u{c}",
+  "\u{85}",
+  "\u{2028}",
+  "\u{2029}",
+]
+
 // Writes a word list. Each group is a text such as "p a/p o||b a", with the words of the languages
 // A, B and C between bars, and a language's own words between slashes. Groups are named by their
 // positions.

@@ -1,3 +1,5 @@
+import ./helpers { line_ends }
+
 test "sounds share a class only if one line lists them" {
   var inventory = read_classes("\u{feff}# stops\nlabial: p f\r\n\n vowel : a a:\n")
   [p, f, long_a, q, x] =
@@ -33,4 +35,15 @@ expect read_classes("a: p -") fails BadLine { line: 1, .. }
 expect read_classes("a: \u{1b}p") fails BadLine {
   line: 1,
   message: "a sound has a control character",
+}
+
+test "however its lines end, each class is read by itself or the file is refused" {
+  ends = [each(line_ends), each(line_ends), each(line_ends)]
+  var inventory = read_classes("# mine{ends[0]}stop: p{ends[1]}vowel: a{ends[2]}") catch _ {
+    expect not ends.all(end => end == "\n" or end == "\r\n")
+    return
+  }
+
+  phones = ["p", "a"].map(text => inventory.sound(text).phone)
+  expect phones.map(phone => inventory.class_label(phone)) == ["[stop]", "[vowel]"]
 }

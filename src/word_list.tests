@@ -1,3 +1,5 @@
+import ./helpers { line_ends }
+
 fn parsed(text: Str) -> WordList { read(text, sounds.read_classes("vowel: a e\nstop: p t")) }
 
 // One line of text for each entry.
@@ -46,4 +48,15 @@ test "a mistake is reported with its line" {
   expect parsed("{header}1,A, ") fails BadLine { line: 2, message: "there are no sounds" }
   expect parsed("{header}1,A,p - a") fails BadLine { line: 2, .. }
   expect parsed("{header}1,A,\"p") fails BadLine { line: 2, .. }
+}
+
+test "however its lines end, a table is read in full or refused" {
+  ends = [each(line_ends), each(line_ends), each(line_ends)]
+  text = "group,language,sounds,note{ends[0]}1,A,p,x{ends[1]}1,B,t,y{ends[2]}"
+  entries = listed(text.replace(",", each(",", "\t"))) catch _ {
+    expect not ends.all(end => end == "\n" or end == "\r\n")
+    return
+  }
+
+  expect entries == ["1/A/p/[2]", "1/B/t/[3]"]
 }
