@@ -33,6 +33,7 @@
   Alignments show a word as its first row spelled it.
 - A row with an empty group, language or word, a control character in one, or `-` as a sound stops
   the run. Blank rows are skipped.
+- Lines end with LF or CR LF. A file with other endings, such as a lone CR, stops the run.
 - A file is tab-separated if its first row has a tab, and then quotes are ordinary characters.
 - A language may have several words in a group. They aren't compared with each other.
 - Of groups that repeat a pair of words, the largest one's alignment is the evidence. All are checked.

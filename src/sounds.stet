@@ -24,6 +24,7 @@ pub fn read_classes(text: Str) -> Inventory {
   var inventory = Inventory {}
   for index, written in text.trim_prefix("\u{feff}").lines() {
     line = index + 1
+    check_is_one_line(written, line)
     content = unicode.trim(written)
     if content.is_empty() or content.starts_with("#") { continue }
     (name, some(members)) = content.cut(':')
@@ -32,6 +33,14 @@ pub fn read_classes(text: Str) -> Inventory {
   }
 
   inventory
+}
+
+// Only LF and CR LF end a line, so a file with other endings would be read as one long one.
+pub fn check_is_one_line(written: Str, line: Int) {
+  chars = unicode.trim(written).char_list()
+  if chars.any(c => c is '\r' | '\u{b}' | '\u{c}' | '\u{85}' | '\u{2028}' | '\u{2029}') {
+    fail BadLine { line, message: "a line has to end with LF or CR LF" }
+  }
 }
 
 // Returns a name without the space around it, in the form that names are compared in.

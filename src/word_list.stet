@@ -56,7 +56,11 @@ pub fn read(text: Str, take inventory: Inventory) -> WordList {
 fn read_rows(text: Str) -> List<Row> {
   var rows = List<Row>()
   lines = text.lines()
-  if lines.first_where(line => not line.is_blank()) is some(header) and header.has('\t') {
+  header_at = lines.find_where(line => not line.is_blank()) else return rows
+
+  // Any other row that runs into the next is refused for having too many cells.
+  sounds.check_is_one_line(lines[header_at], header_at + 1)
+  if lines[header_at].has('\t') {
     for index, line in lines {
       rows.push(Row { line: index + 1, cells: line.split('\t').map(cell => copy cell) })
     }
