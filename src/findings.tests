@@ -55,3 +55,8 @@ test "of a language's two words, only the odd one is blamed" {
 
   expect blamed == ["g o"]
 }
+
+test "when two languages stand against two, neither side is singled out" {
+  patterns = ["a", "e", "i"].map(vowel => "p {vowel}|p {vowel}|f {vowel}|f {vowel}")
+  expect found(patterns + ["p o|p o|p o|p o"]) == ["3 A/B/C/D [0] borrowing"]
+}

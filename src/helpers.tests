@@ -26,14 +26,14 @@ pub const line_ends: List<Text> = [
 ]
 
 // Writes a word list. Each group is a text such as "p a/p o||b a", with the words of the languages
-// A, B and C between bars, and a language's own words between slashes. Groups are named by their
+// A to F between bars, and a language's own words between slashes. Groups are named by their
 // positions.
 pub fn table_of(groups: [Text]) -> Text {
   var text = "group,language,sounds\n"
   for name, group in groups {
     for at, words in group.split('|').list() {
       for word in words.split('/') {
-        if not word.is_empty() { text.add("{name},{["A", "B", "C"][at]},{word}\n") }
+        if not word.is_empty() { text.add("{name},{"ABCDEF".char_list()[at]},{word}\n") }
       }
     }
   }
