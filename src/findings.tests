@@ -60,3 +60,38 @@ test "when two languages stand against two, neither side is singled out" {
   patterns = ["a", "e", "i"].map(vowel => "p {vowel}|p {vowel}|f {vowel}|f {vowel}")
   expect found(patterns + ["p o|p o|p o|p o"]) == ["3 A/B/C/D [0] borrowing"]
 }
+
+// In a list with these groups, each of these sounds regularly faces itself in all six languages.
+type Onset = p | t | k
+
+fn unchanged_onsets() -> List<Text> {
+  Onset.all.flat_map(onset => {
+    ["a", "e", "i"].map(vowel => List.filled(6, "{onset.name} {vowel}").join("|"))
+  })
+}
+
+// The languages with the same onset are a side. Each entry outside the largest side is blamed by
+// itself, and if several sides are the largest, one finding names all of their entries.
+fn expect_smaller_sides_blamed(onsets: [Onset], group: Str) {
+  groups = helpers.aligned(helpers.table_of([copy group] + unchanged_onsets()))
+  most = onsets.map(onset => onsets.count(other => other == onset)).max()
+  largest = Onset.all.filter(onset => onsets.count(other => other == onset) == most)
+  var expected = List<List<Size>>(), tied = List<Size>()
+  for at, entry in groups[0].entries {
+    if largest.any(onset => entry.form.starts_with(onset.name)) {
+      tied.push(at)
+    } else {
+      expected.push([at])
+    }
+  }
+
+  if largest.size > 1 { expected.push(tied) }
+  expect review(groups, 2, 1).findings.map(finding => finding.suspects).sorted()
+    == expected.sorted()
+}
+
+type Onsets = List<Onset> where 2 <= it.size <= 6
+
+test "blame goes by the sizes of the sides, whichever languages are on them" (onsets: Onsets) {
+  expect_smaller_sides_blamed(onsets, onsets.map(onset => "{onset.name} o").join("|"))
+}
