@@ -43,7 +43,8 @@
 - Words that a group repeats are no new evidence when paired crosswise, but those pairs are checked.
 - Alignments keep vowels and consonants apart, unless a class has both. Vowels are known by their
   IPA letters.
-- A finding names two entries, joined by "or", if they conflict only with each other.
+- Entries that are tied for blame in a column are all named in one finding, joined by "or", unless
+  one is at fault in another match.
 - It suggests a borrowing if an irregular match has the same sound on both sides, or if the word is
   irregular in several places. Otherwise it suggests a typing error.
 - It shows a column's three strongest conflicts in full, and only names the rest.

@@ -1,5 +1,6 @@
 // Judges every match in the list, and works out which entries the irregular ones point at.
 import ./alignment { AlignedGroup }
+import ./culprits { culprits_of }
 import ./evidence { Conflict, ExampleCount, Evidence, MinSupport, Verdict }
 import ./matches { Comparison, Languages, Lexicon, Match }
 
@@ -27,18 +28,19 @@ pub table Cause | label: Str {
   borrowing     | "borrowing"
 }
 
-// `suspects` has one entry of the group, or two if the evidence can't tell which is at fault.
+// `suspects` has one entry of the group, or several if the evidence can't tell which is at fault.
 pub type Finding {
   pub readonly group: Size,
   pub readonly suspects: List<Size>,
   pub readonly clashes: List<Clash>,
 }
-  // An entry is only blamed for irregular matches that it's part of.
-  claim @suspects.size > 0 and @clashes.size > 0
+  claim @suspects.size > 0 and every clash in @clashes { clash.subject.group == @group }
+  // An entry is only blamed if it's part of an irregular match, and each match has a suspect.
+  claim every entry in @suspects {
+    any clash in @clashes { clash.subject.involves(entry) }
+  }
   claim every clash in @clashes {
-    clash.subject.group == @group and every entry in @suspects {
-      clash.subject.halves[0].entry == entry or clash.subject.halves[1].entry == entry
-    }
+    any entry in @suspects { clash.subject.involves(entry) }
   }
 
 spec fn times_reported(findings: [Finding], clash: Clash) -> Int {
@@ -194,131 +196,88 @@ fn blame(group: Size, clashes: [Clash]) -> List<Finding> {
   proved require every clash in clashes { clash.subject.group == group }
   claim every clash: Clash { times_reported(result, clash) == clashes.count_of(clash) }
 
-  by_column = clashes.group_by(clash => clash.subject.column)
-  var shares = List<Finding>()
-  for at, in_column in by_column.values() {
-    invariant every clash: Clash {
-      times_reported(shares, clash)
-        == by_column.entry_list()[..at].sum(done => done.value.count_of(clash))
-    }
-
-    shares.append(blame_column(group, in_column))
-  }
-
-  prove every clash: Clash {
-    by_column.entry_list().sum(done => done.value.count_of(clash)) == clashes.count_of(clash)
-  } by {
-    sum_by_groups(clashes, each => each.subject.column, by_column, each => Int(each == clash))
-  }
-
-  merged(group, shares)
+  at_fault = culprits_of(clashes.map(clash => clash.subject))
+  settled = clashes.filter(clash => at_fault.has(clash.subject))
+  tied = clashes.filter(clash => not at_fault.has(clash.subject))
+  settled_findings(group, settled, at_fault) + tied_findings(group, tied)
 }
 
-// Joins the findings of different columns that have the same suspects.
-fn merged(group: Size, shares: [Finding]) -> List<Finding> {
-  proved require every share in shares { share.group == group }
-  claim every clash: Clash {
-    times_reported(result, clash) == times_reported(shares, clash)
+fn settled_findings(group: Size, clashes: [Clash], at_fault: Map<Match, Size>) -> List<Finding> {
+  proved require every clash in clashes {
+    clash.subject.group == group
+      and at_fault.get(clash.subject) is some(entry)
+      and clash.subject.involves(entry)
   }
 
-  by_suspects = shares.group_by(share => share.likeliest_suspects(shares))
+  claim every clash: Clash { times_reported(result, clash) == clashes.count_of(clash) }
+
+  by_culprit = clashes.group_by(clash => at_fault[clash.subject])
+  prove every clash: Clash {
+    by_culprit.entry_list().sum(part => part.value.count_of(clash)) == clashes.count_of(clash)
+  } by {
+    sum_by_groups(clashes, each => at_fault[each.subject], by_culprit, each => Int(each == clash))
+  }
+
+  by_culprit.entry_list().map(part => Finding { group, suspects: [part.key], clashes: part.value })
+}
+
+// Makes one finding for a column's tied entries, and joins columns in which the same ones are tied.
+fn tied_findings(group: Size, clashes: [Clash]) -> List<Finding> {
+  proved require every clash in clashes { clash.subject.group == group }
+  claim every clash: Clash { times_reported(result, clash) == clashes.count_of(clash) }
+
+  by_column = clashes.group_by(clash => clash.subject.column)
+  tied = Map.of_pairs(by_column.map((column, own) => (column, entries_in(own))))
+  by_suspects = clashes.group_by(clash => tied[clash.subject.column])
+  prove every clash: Clash {
+    by_suspects.entry_list().sum(part => part.value.count_of(clash)) == clashes.count_of(clash)
+  } by {
+    sum_by_groups(
+      clashes,
+      each => tied[each.subject.column],
+      by_suspects,
+      each => Int(each == clash),
+    )
+  }
+
   var findings = List<Finding>()
   for at, part in by_suspects.entry_list() {
     invariant every clash: Clash {
       times_reported(findings, clash)
-        == by_suspects.entry_list()[..at].sum(done => times_reported(done.value, clash))
+        == by_suspects.entry_list()[..at].sum(done => done.value.count_of(clash))
     }
 
-    findings.push(joined(group, part.key, part.value))
-  }
-
-  prove every clash: Clash {
-    by_suspects.entry_list().sum(done => times_reported(done.value, clash))
-      == times_reported(shares, clash)
-  } by {
-    sum_by_groups(
-      shares,
-      share => share.likeliest_suspects(shares),
-      by_suspects,
-      share => share.clashes.count_of(clash),
-    )
+    findings.push(tie(group, part.value))
   }
 
   findings
 }
 
-fn joined(group: Size, suspects: [Size], shares: [Finding]) -> Finding {
-  proved require suspects.size > 0 and shares.size > 0
-  proved require every share in shares {
-    share.group == group and every entry in suspects { share.suspects.has(entry) }
-  }
+fn tie(group: Size, clashes: [Clash]) -> Finding {
+  proved require clashes.size > 0 and every clash in clashes { clash.subject.group == group }
+  claim result.clashes == clashes
 
-  claim every clash: Clash {
-    result.clashes.count_of(clash) == times_reported(shares, clash)
-  }
-
-  Finding { group, suspects, clashes: shares.flat_map(share => share.clashes) }
+  suspects = entries_in(clashes)
+  prove every clash in clashes { suspects.has(clash.subject.halves[0].entry) }
+  Finding { group, suspects, clashes }
 }
 
-// Of two suspects, one that's at fault in another column is taken to be at fault here too.
-fn Finding.likeliest_suspects(self, shares: [Finding]) -> List<Size> {
-  claim result.size > 0 and every entry in result { @suspects.has(entry) }
+fn entries_in(clashes: [Clash]) -> List<Size> {
+  claim result.is_empty() == clashes.is_empty()
+  claim every entry: Size {
+    result.has(entry) == any clash in clashes { clash.subject.involves(entry) }
+  }
 
-  known = @suspects.first_where(entry => shares.any(other => other.suspects == [entry]))
-  if known is some(entry) { [entry] } else { @suspects }
-}
-
-// A clash is between two entries, and doesn't say which is wrong. So this repeatedly blames the
-// entry that's in the most clashes, until none is left.
-fn blame_column(group: Size, clashes: [Clash]) -> List<Finding> {
-  proved require every clash in clashes { clash.subject.group == group }
-  claim every clash: Clash { times_reported(result, clash) == clashes.count_of(clash) }
-
-  var findings = List<Finding>(), left = clashes.list()
-  while not left.is_empty() {
-    invariant every clash: Clash {
-      times_reported(findings, clash) + left.count_of(clash) == clashes.count_of(clash)
+  var entries = Set<Size>()
+  for at, clash in clashes {
+    invariant every entry: Size {
+      entries.has(entry) == any done in clashes[..at] { done.subject.involves(entry) }
     }
 
-    findings.push(blame_worst(group, edit left))
+    for half in clash.subject.halves { entries.add(half.entry) }
   }
 
-  findings
-}
-
-// Takes out the clashes of the entry that's in the most.
-fn blame_worst(group: Size, edit left: List<Clash>) -> Finding {
-  proved require every clash in left { clash.subject.group == group }
-  claim every clash in left { clash.subject.group == group }
-  claim every clash: Clash {
-    result.clashes.count_of(clash) + left.count_of(clash) == (old left).count_of(clash)
-  }
-
-  counts = counts_by_entry(left)
-  worst = counts.keys().max_by(entry => counts[entry]) else panic("a clash has entries")
-  own = left.filter(clash => clash.involves(worst))
-  left.retain(clash => not clash.involves(worst))
-
-  // If there's just one, its other entry explains it just as well.
-  suspects = counts.keys().filter(entry => own.all(clash => clash.involves(entry)))
-  Finding { group, suspects: suspects.sorted(), clashes: own }
-}
-
-fn counts_by_entry(clashes: [Clash]) -> Map<Size, Int> {
-  claim every entry, _ in result {
-    any clash in clashes { clash.involves(entry) }
-  }
-
-  var counts = Map<Size, Int>()
-  for clash in clashes {
-    for half in clash.subject.halves { counts.increment(half.entry) }
-  }
-
-  counts
-}
-
-fn Clash.involves(self, entry: Size) -> Bool {
-  @subject.halves[0].entry == entry or @subject.halves[1].entry == entry
+  entries.keys().sorted()
 }
 
 // The columns that have a clash, from left to right.

@@ -15,6 +15,10 @@ pub type Correspondence = (Phone?, Phone?)
 
 pub fn Match.correspondence(self) -> Correspondence { (@halves[0].phone, @halves[1].phone) }
 
+pub fn Match.involves(self, entry: Size) -> Bool {
+  @halves[0].entry == entry or @halves[1].entry == entry
+}
+
 pub type Languages = (Text, Text)
 
 // All that two languages share. `repeats` come from words that other groups have already
