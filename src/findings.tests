@@ -95,3 +95,8 @@ type Onsets = List<Onset> where 2 <= it.size <= 6
 test "blame goes by the sizes of the sides, whichever languages are on them" (onsets: Onsets) {
   expect_smaller_sides_blamed(onsets, onsets.map(onset => "{onset.name} o").join("|"))
 }
+
+test "a word's variants don't outvote the languages that agree" {
+  expect found(regular + ["p o|p o/p u|b o"]) == ["3 B [0] borrowing", "3 B [0] borrowing"]
+  expect found(regular + ["p o|p o/p u|"]) == ["3 A/B/B [0] borrowing"]
+}
