@@ -1,3 +1,4 @@
+import random
 import ./helpers
 
 // Lists each finding as "GROUP LANGUAGES COLUMNS CAUSE".
@@ -99,4 +100,13 @@ test "blame goes by the sizes of the sides, whichever languages are on them" (on
 test "a word's variants don't outvote the languages that agree" {
   expect found(regular + ["p o|p o/p u|b o"]) == ["3 B [0] borrowing", "3 B [0] borrowing"]
   expect found(regular + ["p o|p o/p u|"]) == ["3 A/B/B [0] borrowing"]
+}
+
+test "and not by how many words each language has" (onsets: Onsets, seed: u64) {
+  var rng = random.new(seed)
+  words = onsets.map(onset => {
+    ["o", "u", "ø"][..1 + rng.below(3)].map(vowel => "{onset.name} {vowel}").join("/")
+  })
+
+  expect_smaller_sides_blamed(onsets, words.join("|"))
 }
