@@ -1,18 +1,19 @@
 // An irregular match is between two entries, and doesn't say which is wrong. This decides that from
 // the rest of a group's irregular matches.
 import ./matches { Match }
+import ./word_list { Entry }
 
 // A place in a group's alignment.
 data Cell { entry: Size, column: Size }
 
 // Returns the entry that's at fault in each match, and leaves out those where it could be either.
 // It repeatedly blames the cells with the most opponents, and sets their matches aside.
-pub fn culprits_of(irregular: [Match]) -> Map<Match, Size> {
+pub fn culprits_of(irregular: [Match], entries: [Entry]) -> Map<Match, Size> {
   claim every one, entry in result { one.involves(entry) }
 
   var culprits = Map<Match, Size>(), left = irregular.list()
   while not left.is_empty() {
-    worst = most_opposed(left)
+    worst = most_opposed(left, entries)
     for one in left {
       [first, second] = cells(one)
       if worst.has(first) != worst.has(second) {
@@ -41,12 +42,15 @@ fn cells(one: Match) -> [Cell; 2] {
   ]
 }
 
-fn most_opposed(irregular: [Match]) -> Set<Cell> {
-  var counts = Map<Cell, Int>()
+// A language opposes a cell once, however many words it has in the group.
+fn most_opposed(irregular: [Match], entries: [Entry]) -> Set<Cell> {
+  var opponents = Map<Cell, Set<Str>>()
   for one in irregular {
-    for cell in cells(one) { counts.increment(cell) }
+    [first, second] = cells(one)
+    opponents.get_or_insert(first, Set()).add(entries[second.entry].language)
+    opponents.get_or_insert(second, Set()).add(entries[first.entry].language)
   }
 
-  most = counts.values().max()
-  Set.of(counts.keys().filter(cell => counts[cell] == most))
+  most = opponents.map((_, languages) => languages.size).max()
+  Set.of(opponents.keys().filter(cell => opponents[cell].size == most))
 }

@@ -3,6 +3,7 @@ import ./alignment { AlignedGroup }
 import ./culprits { culprits_of }
 import ./evidence { Conflict, ExampleCount, Evidence, MinSupport, Verdict }
 import ./matches { Comparison, Languages, Lexicon, Match }
+import ./word_list { Entry }
 
 // An irregular match.
 pub type Clash { pub readonly subject: Match, pub readonly conflicts: List<Conflict> }
@@ -91,7 +92,7 @@ pub fn review(
     file_by_group(edit by_group, verdicts.clashes)
   }
 
-  Review { findings: blame_all(by_group), attested, undecided, irregular }
+  Review { findings: blame_all(groups, by_group), attested, undecided, irregular }
 }
 
 // What became of the matches between two languages.
@@ -178,25 +179,27 @@ fn file_by_group(edit by_group: List<List<Clash>>, take clashes: List<Clash>) {
   }
 }
 
-fn blame_all(by_group: [List<Clash>]) -> List<Finding> {
+fn blame_all(groups: [AlignedGroup], by_group: [List<Clash>]) -> List<Finding> {
   proved require is_by_group(by_group)
   claim every clash: Clash {
     times_reported(result, clash) == by_group.sum(own => own.count_of(clash))
   }
 
   var findings = List<Finding>()
-  for group, clashes in by_group { findings.append(blame(group, clashes)) }
+  for group, clashes in by_group {
+    findings.append(blame(group, groups[group].entries, clashes))
+  }
 
   findings.sort_by(finding => -finding.clashes.size)
   findings
 }
 
 // Gathers one group's clashes by the entries that they point at.
-fn blame(group: Size, clashes: [Clash]) -> List<Finding> {
+fn blame(group: Size, entries: [Entry], clashes: [Clash]) -> List<Finding> {
   proved require every clash in clashes { clash.subject.group == group }
   claim every clash: Clash { times_reported(result, clash) == clashes.count_of(clash) }
 
-  at_fault = culprits_of(clashes.map(clash => clash.subject))
+  at_fault = culprits_of(clashes.map(clash => clash.subject), entries)
   settled = clashes.filter(clash => at_fault.has(clash.subject))
   tied = clashes.filter(clash => not at_fault.has(clash.subject))
   settled_findings(group, settled, at_fault) + tied_findings(group, tied)
