@@ -190,3 +190,17 @@ test "a file whose lines end with a lone CR is refused, and isn't read as one li
     }
   })
 }
+
+// A's p is regularly f at the start, at the end and in the middle. Then it's b once in each.
+const p_everywhere: List<Text> =
+  ["a", "e", "i"].flat_map(v => { ["p {v}|f {v}", "{v} p|{v} f", "{v} p {v}|{v} f {v}"].list() })
+
+const three_slips: List<Text> = ["p o|b o", "o p|o b", "o p o|o b o"]
+
+test "matches that are flagged themselves aren't a pattern that others break" with scenarios {
+  with_tool(() => {
+    printed = run_on_groups("check", p_everywhere + three_slips + ["b u|b u"]).stdout
+    expect not printed.contains("with p ~ b")
+    expect printed.contains("3 findings in 13 groups.")
+  })
+}
