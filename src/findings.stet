@@ -125,6 +125,13 @@ fn judge_all(
       and clash.conflicts == conflicts.map(conflict => conflict.with_examples(max_examples))
   }
 
+  // A match that's flagged is never shown as a regular example.
+  claim every clash in result.clashes {
+    every conflict in clash.conflicts {
+      every other in result.clashes { not conflict.examples.has(other.subject) }
+    }
+  }
+
   claim result.attested
     == checked.count(one => verdict(comparison, one, min_support) is some(:attested))
   claim result.undecided
