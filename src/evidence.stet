@@ -1,6 +1,6 @@
-// Weighs one match against what the other groups show for the same two languages.
+// Weighs each match against what the other groups show for the same two languages.
 import ./contexts { Context, Scope, Side, anywhere, frame, in_word, narrowed, position, shares }
-import ./matches { Correspondence, Match }
+import ./matches { Comparison, Correspondence, Match }
 
 // How many other groups make a correspondence well attested.
 pub type MinSupport = Int where it >= 1
@@ -9,7 +9,9 @@ pub type ExampleCount = Int where it >= 1
 
 const same_neighbors = Scope { before: :sound, after: :sound }
 
-pub type Evidence { all: [Match], by_sounds: Map<Correspondence, List<Match>> }
+const no_matches = Set<Match>()
+
+type Evidence { all: [Match], by_sounds: Map<Correspondence, List<Match>> }
   claim every one in @all {
     @by_sounds.get(one.correspondence()) is some(alike) and alike.has(one)
   }
@@ -40,16 +42,19 @@ spec fn Evidence.is_attested_in_either(
 }
 
 // The examples are real, each from a different witness and none from the subject's. In the context,
-// they all give the anchor's sound the same counterpart, which isn't the subject's.
+// they all give the anchor's sound the same counterpart, which isn't the subject's. None is
+// ignored.
 spec fn Evidence.are_against(
   self,
   examples: [Match],
   subject: Match,
   anchor: Side,
   context: Context,
+  ignored: Set<Match>,
 ) -> Bool {
   examples.all_distinct(example => example.witness) and every example in examples {
     @all.has(example)
+      and not ignored.has(example)
       and example.witness != subject.witness
       and shares(subject, example, context)
       and example.correspondence() == examples[0].correspondence()
@@ -58,12 +63,18 @@ spec fn Evidence.are_against(
   }
 }
 
-spec fn Evidence.is_fair(self, conflict: Conflict, subject: Match, min_support: Int) -> Bool {
+spec fn Evidence.is_fair(
+  self,
+  conflict: Conflict,
+  subject: Match,
+  ignored: Set<Match>,
+  min_support: Int,
+) -> Bool {
   conflict.support == @supporters(subject, conflict.context).size()
     and conflict.support < min_support
     and conflict.rival_support == conflict.examples.size
     and conflict.rival_support > min_support
-    and @are_against(conflict.examples, subject, conflict.anchor, conflict.context)
+    and @are_against(conflict.examples, subject, conflict.anchor, conflict.context, ignored)
 }
 
 // In the context, more witnesses than the minimum agree on another counterpart for the anchor's
@@ -73,11 +84,12 @@ spec fn Evidence.has_rival(
   subject: Match,
   anchor: Side,
   context: Context,
+  ignored: Set<Match>,
   min_support: Int,
 ) -> Bool {
   opaque
   subject.halves[anchor].phone is not none and any examples: List<Match> {
-    examples.size > min_support and @are_against(examples, subject, anchor, context)
+    examples.size > min_support and @are_against(examples, subject, anchor, context, ignored)
   }
 }
 
@@ -87,11 +99,32 @@ spec fn Evidence.is_exception(
   subject: Match,
   scope: Scope,
   context: Context,
+  ignored: Set<Match>,
   min_support: Int,
 ) -> Bool {
   not @is_attested_in_either(subject, scope, min_support)
-    and (@has_rival(subject, 0, context, min_support)
-      or @has_rival(subject, 1, context, min_support))
+    and (@has_rival(subject, 0, context, ignored, min_support)
+      or @has_rival(subject, 1, context, ignored, min_support))
+}
+
+// All that's promised of a verdict.
+spec fn Evidence.is_right(
+  self,
+  verdict: Verdict,
+  subject: Match,
+  ignored: Set<Match>,
+  min_support: Int,
+) -> Bool {
+  if @is_attested_in_either(subject, frame, min_support) { return verdict is :attested }
+  if verdict is :irregular(conflicts) {
+    return conflicts.size > 0
+      and every conflict in conflicts { @is_fair(conflict, subject, ignored, min_support) }
+  }
+
+  // A match that's rare in the whole list is flagged if there's a pattern against it anywhere. Nor
+  // does support in other frames excuse it from a pattern between its very own neighbors.
+  not @is_exception(subject, anywhere, [anywhere; 2], ignored, min_support)
+    and not @is_exception(subject, frame, [same_neighbors; 2], ignored, min_support)
 }
 
 // In `context`, the sound in the `anchor` word regularly faces something else.
@@ -101,6 +134,15 @@ pub data Conflict {
   support: Size,          // How many other groups agree with the match in this context.
   rival_support: Size,    // How many show the regular correspondence there instead.
   examples: List<Match>,  // The regular correspondence, from a different group each time.
+}
+
+// There's a conflict, and each has examples, all from different groups and none from the subject's.
+pub spec fn cite_other_groups(conflicts: [Conflict], subject: Match) -> Bool {
+  conflicts.size > 0 and every conflict in conflicts {
+    conflict.examples.size > 0
+      and conflict.examples.all_distinct(example => example.group)
+      and every example in conflict.examples { example.group != subject.group }
+  }
 }
 
 // Keeps only the first few examples.
@@ -115,7 +157,77 @@ pub type Verdict =
   | undecided                  // It's poorly supported, but there's no pattern for it to break.
   | irregular(List<Conflict>)  // There's a conflict for one anchor or for each.
 
-pub fn Evidence.new(found: [Match]) -> Evidence {
+pub data Ruling { subject: Match, verdict: Verdict }
+
+// Rules on every match between two languages. One that conflicts with the evidence as a whole is
+// doubtful, and is weighed again with no doubtful match as an example.
+pub fn judge(comparison: Comparison, min_support: MinSupport) -> List<Ruling> {
+  spec all = Evidence.new(comparison.matches)
+  spec in_doubt = irregular_subjects(all.first_rulings(comparison.repeats, min_support))
+  claim result.map(ruling => ruling.subject) == comparison.matches + comparison.repeats
+  claim every ruling in result {
+    all.is_right(ruling.verdict, ruling.subject, in_doubt, min_support)
+  }
+
+  // What's flagged is in doubt, so it's never an example.
+  claim every ruling in result {
+    if ruling.verdict is :irregular(conflicts) {
+      in_doubt.has(ruling.subject) and cite_other_groups(conflicts, ruling.subject)
+    }
+  }
+
+  evidence = Evidence.new(comparison.matches)
+  first = evidence.first_rulings(comparison.repeats, min_support)
+  doubtful = irregular_subjects(first)
+  rulings = first.map(ruling => evidence.reconsider(ruling, doubtful, min_support))
+  prove every ruling in rulings {
+    if ruling.verdict is :irregular(conflicts) { cite_other_groups(conflicts, ruling.subject) }
+  } by {
+    prove (comparison.matches + comparison.repeats).has(ruling.subject)
+    other_witnesses_are_other_groups(evidence, ruling, doubtful, min_support, comparison)
+  }
+
+  rulings
+}
+
+fn Evidence.first_rulings(self, repeats: [Match], min_support: MinSupport) -> List<Ruling> {
+  claim result.map(ruling => ruling.subject) == @all + repeats
+  claim every ruling in result {
+    @is_right(ruling.verdict, ruling.subject, no_matches, min_support)
+  }
+
+  (@all + repeats).map(subject => Ruling {
+    subject,
+    verdict: @weigh(subject, no_matches, min_support),
+  })
+}
+
+fn irregular_subjects(rulings: [Ruling]) -> Set<Match> {
+  claim every one: Match {
+    result.has(one)
+      == any ruling in rulings { ruling.subject == one and ruling.verdict is :irregular(_) }
+  }
+
+  Set.of(rulings.filter(ruling => ruling.verdict is :irregular(_)).map(ruling => ruling.subject))
+}
+
+fn Evidence.reconsider(
+  self,
+  first: Ruling,
+  doubtful: Set<Match>,
+  min_support: MinSupport,
+) -> Ruling {
+  claim result.subject == first.subject
+  claim result.verdict is not :irregular(_) or first.verdict is :irregular(_)
+  claim if @is_right(first.verdict, first.subject, no_matches, min_support) {
+    @is_right(result.verdict, result.subject, doubtful, min_support)
+  }
+
+  if first.verdict is not :irregular(_) { return first }
+  Ruling { subject: first.subject, verdict: @weigh(first.subject, doubtful, min_support) }
+}
+
+fn Evidence.new(found: [Match]) -> Evidence {
   claim result.all == found
 
   Evidence { all: found, by_sounds: found.group_by(one => one.correspondence()) }
@@ -127,24 +239,31 @@ fn witnesses(
   candidates: [Match],
   subject: Match,
   context: Context,
+  ignored: Set<Match>,
   enough: Int,
 ) -> Map<Size, Match> {
   claim every witness, one in result {
     one.witness == witness
       and witness != subject.witness
       and candidates.has(one)
+      and not ignored.has(one)
       and shares(subject, one, context)
   }
 
   claim result.size <= max(enough, 0)
   claim result.size >= enough or every one in candidates {
-    one.witness == subject.witness or not shares(subject, one, context) or result.has(one.witness)
+    one.witness == subject.witness
+      or not shares(subject, one, context)
+      or ignored.has(one)
+      or result.has(one.witness)
   }
 
   var found = Map<Size, Match>()
   for other in candidates {
     if found.size >= enough { break }
-    if other.witness != subject.witness and shares(subject, other, context) {
+    if other.witness != subject.witness
+        and shares(subject, other, context)
+        and not ignored.has(other) {
       _ = found.get_or_insert(other.witness, other)
     }
   }
@@ -157,7 +276,7 @@ fn Evidence.support(self, subject: Match, context: Context, enough: MinSupport) 
   claim result == min(enough, @supporters(subject, context).size())
 
   alike = @by_sounds.get(subject.correspondence()) else return 0
-  found = witnesses(alike, subject, context, enough)
+  found = witnesses(alike, subject, context, no_matches, enough)
   spec exact = @supporters(subject, context)
   proof pigeonhole(found.keys(), witness => witness, exact.keys())
   prove if found.size < enough { exact.size() <= found.size } by {
@@ -186,26 +305,18 @@ fn Evidence.attests_in_either(self, subject: Match, scope: Scope, min_support: M
     or @attests(subject, in_word(1, scope), min_support)
 }
 
-pub fn Evidence.judge(self, subject: Match, min_support: MinSupport) -> Verdict {
-  claim if @is_attested_in_either(subject, frame, min_support) { result is :attested }
-  claim if result is :irregular(conflicts) {
-    conflicts.size > 0 and every conflict in conflicts { @is_fair(conflict, subject, min_support) }
-  }
-
-  // A match that's rare in the whole list is flagged if there's a pattern against it anywhere.
-  claim if @is_exception(subject, anywhere, [anywhere; 2], min_support) { result is :irregular(_) }
-
-  // Support in other frames doesn't excuse it from a pattern between its very own neighbors.
-  claim if @is_exception(subject, frame, [same_neighbors; 2], min_support) {
-    result is :irregular(_)
-  }
+// The `ignored` matches are still support, but aren't examples.
+fn Evidence.weigh(self, subject: Match, ignored: Set<Match>, min_support: MinSupport) -> Verdict {
+  claim @is_right(result, subject, ignored, min_support)
 
   if @attests_in_either(subject, frame, min_support) { return :attested }
 
   within = @attesting_context(subject, min_support)
   var conflicts = List<Conflict>()
   for anchor in 0..2 {
-    if @conflict(subject, anchor, within, min_support) is some(found) { conflicts.push(found) }
+    if @conflict(subject, anchor, within, ignored, min_support) is some(found) {
+      conflicts.push(found)
+    }
   }
 
   if not conflicts.is_empty() { return :irregular(conflicts) }
@@ -237,16 +348,17 @@ fn Evidence.conflict(
   subject: Match,
   anchor: Side,
   within: Context,
+  ignored: Set<Match>,
   min_support: MinSupport,
 ) -> Conflict? {
-  claim if result is some(found) { @is_fair(found, subject, min_support) }
+  claim if result is some(found) { @is_fair(found, subject, ignored, min_support) }
   claim if not @is_attested_in_either(subject, anywhere, min_support)
-      and @has_rival(subject, anchor, within, min_support) {
+      and @has_rival(subject, anchor, within, ignored, min_support) {
     result is not none
   }
 
   claim if not @is_attested_in_either(subject, frame, min_support)
-      and @has_rival(subject, anchor, [same_neighbors; 2], min_support) {
+      and @has_rival(subject, anchor, [same_neighbors; 2], ignored, min_support) {
     result is not none
   }
 
@@ -257,7 +369,7 @@ fn Evidence.conflict(
     context = narrowed(within, anchor, scope)
 
     // With one more than the minimum, each example is well attested by the rest.
-    examples = @strongest_rival(subject, anchor, context)
+    examples = @strongest_rival(subject, anchor, context, ignored)
     if examples.size > min_support {
       proof narrower_has_no_more_support(self, subject, context, in_word(anchor, scope))
       support = @support(subject, context, min_support)
@@ -269,23 +381,30 @@ fn Evidence.conflict(
 }
 
 // Returns the witnesses for the commonest other counterpart of the anchor's sound, if any.
-fn Evidence.strongest_rival(self, subject: Match, anchor: Side, context: Context) -> List<Match> {
-  claim @are_against(result, subject, anchor, context)
+fn Evidence.strongest_rival(
+  self,
+  subject: Match,
+  anchor: Side,
+  context: Context,
+  ignored: Set<Match>,
+) -> List<Match> {
+  claim @are_against(result, subject, anchor, context, ignored)
   claim every examples: List<Match> {
-    if @are_against(examples, subject, anchor, context) { examples.size <= result.size }
+    if @are_against(examples, subject, anchor, context, ignored) { examples.size <= result.size }
   }
 
   var strongest = List<Match>()
   for sounds, candidates in @by_sounds {
-    invariant @are_against(strongest, subject, anchor, context)
+    invariant @are_against(strongest, subject, anchor, context, ignored)
     invariant every examples: List<Match> {
-      if @are_against(examples, subject, anchor, context) and examples.size > strongest.size {
+      if @are_against(examples, subject, anchor, context, ignored)
+          and examples.size > strongest.size {
         _rest.has(examples[0].correspondence())
       }
     }
 
     prove every examples: List<Match> {
-      if @are_against(examples, subject, anchor, context)
+      if @are_against(examples, subject, anchor, context, ignored)
           and examples.size > 0
           and examples[0].correspondence() == sounds {
         examples.size <= candidates.size and is_rival(candidates[0], subject, anchor)
@@ -298,9 +417,9 @@ fn Evidence.strongest_rival(self, subject: Match, anchor: Side, context: Context
       continue
     }
 
-    found = witnesses(candidates, subject, context, candidates.size)
+    found = witnesses(candidates, subject, context, ignored, candidates.size)
     prove every examples: List<Match> {
-      if @are_against(examples, subject, anchor, context)
+      if @are_against(examples, subject, anchor, context, ignored)
           and examples.size > 0
           and examples[0].correspondence() == sounds
           and found.size < candidates.size {
@@ -338,4 +457,25 @@ proof fn narrower_has_no_more_support(
     witness => witness,
     evidence.supporters(subject, wide).keys(),
   )
+}
+
+proof fn other_witnesses_are_other_groups(
+  evidence: Evidence,
+  ruling: Ruling,
+  ignored: Set<Match>,
+  min_support: MinSupport,
+  comparison: Comparison,
+) {
+  require evidence.all == comparison.matches
+  require (comparison.matches + comparison.repeats).has(ruling.subject)
+  require evidence.is_right(ruling.verdict, ruling.subject, ignored, min_support)
+  claim if ruling.verdict is :irregular(conflicts) { cite_other_groups(conflicts, ruling.subject) }
+
+  prove every a in evidence.all {
+    a.group != ruling.subject.group or a.witness == ruling.subject.witness
+  }
+
+  prove every a in evidence.all {
+    every b in evidence.all { a.group != b.group or a.witness == b.witness }
+  }
 }

@@ -4,11 +4,8 @@ import ./helpers
 fn flagged(groups: [Text], min_support: MinSupport = 2) -> List<Text> {
   var flags = List<Text>()
   for comparison in helpers.comparisons(groups) {
-    evidence = Evidence.new(comparison.matches)
-    for one in comparison.matches + comparison.repeats {
-      if evidence.judge(one, min_support) is :irregular(_) {
-        flags.push("{one.group}:{one.column}")
-      }
+    for Ruling { subject, verdict } in judge(comparison, min_support) {
+      if verdict is :irregular(_) { flags.push("{subject.group}:{subject.column}") }
     }
   }
 

@@ -1,25 +1,17 @@
 // Judges every match in the list, and works out which entries the irregular ones point at.
 import ./alignment { AlignedGroup }
 import ./culprits { culprits_of }
-import ./evidence { Conflict, ExampleCount, Evidence, MinSupport, Verdict }
+import ./evidence { Conflict, ExampleCount, MinSupport, Ruling, cite_other_groups }
 import ./matches { Comparison, Languages, Lexicon, Match }
 import ./word_list { Entry }
 
 // An irregular match.
 pub type Clash { pub readonly subject: Match, pub readonly conflicts: List<Conflict> }
   // It always has examples to show, each from a different group and none from its own.
-  claim @conflicts.size > 0
-    and every conflict in @conflicts { are_from_others(conflict.examples, @subject) }
-
-spec fn are_from_others(examples: [Match], subject: Match) -> Bool {
-  examples.size > 0
-    and examples.all_distinct(example => example.group)
-    and every example in examples { example.group != subject.group }
-}
+  claim cite_other_groups(@conflicts, @subject)
 
 fn Clash.new(subject: Match, conflicts: [Conflict], max_examples: ExampleCount) -> Clash {
-  proved require conflicts.size > 0
-  proved require every conflict in conflicts { are_from_others(conflict.examples, subject) }
+  proved require cite_other_groups(conflicts, subject)
 
   Clash { subject, conflicts: conflicts.map(conflict => conflict.with_examples(max_examples)) }
 }
@@ -98,7 +90,7 @@ pub fn review(
 // What became of the matches between two languages.
 data Verdicts { clashes: List<Clash>, attested: Int, undecided: Int }
 
-// This and `verdict` are for claims, which read a call that panics as none.
+// This is for claims, which read a call that panics as none.
 fn verdicts_between(
   groups: [AlignedGroup],
   languages: Languages,
@@ -108,22 +100,12 @@ fn verdicts_between(
   judge_all(Lexicon.new(groups).compare(languages), min_support, max_examples)
 }
 
-fn verdict(comparison: Comparison, subject: Match, min_support: MinSupport) -> Verdict? {
-  Evidence.new(comparison.matches).judge(subject, min_support)
-}
-
 fn judge_all(
   comparison: Comparison,
   min_support: MinSupport,
   max_examples: ExampleCount,
 ) -> Verdicts {
-  spec checked = comparison.matches + comparison.repeats
-  claim result.clashes.map(clash => clash.subject)
-    == checked.filter(one => verdict(comparison, one, min_support) is some(:irregular(_)))
-  claim every clash in result.clashes {
-    verdict(comparison, clash.subject, min_support) is some(:irregular(conflicts))
-      and clash.conflicts == conflicts.map(conflict => conflict.with_examples(max_examples))
-  }
+  claim result.sum_up(evidence.judge(comparison, min_support), max_examples)
 
   // A match that's flagged is never shown as a regular example.
   claim every clash in result.clashes {
@@ -132,34 +114,45 @@ fn judge_all(
     }
   }
 
-  claim result.attested
-    == checked.count(one => verdict(comparison, one, min_support) is some(:attested))
-  claim result.undecided
-    == checked.count(one => verdict(comparison, one, min_support) is some(:undecided))
+  Verdicts.new(evidence.judge(comparison, min_support), max_examples)
+}
 
-  evidence = Evidence.new(comparison.matches)
-  var clashes = List<Clash>(), attested = 0, undecided = 0
-  for at, subject in comparison.matches + comparison.repeats {
-    invariant clashes.map(clash => clash.subject)
-      == checked[..at].filter(one => verdict(comparison, one, min_support) is some(:irregular(_)))
-    invariant every clash in clashes {
-      verdict(comparison, clash.subject, min_support) is some(:irregular(conflicts))
-        and clash.conflicts == conflicts.map(conflict => conflict.with_examples(max_examples))
+spec fn Verdicts.sum_up(self, rulings: [Ruling], max_examples: ExampleCount) -> Bool {
+  @attested == rulings.count(ruling => ruling.verdict is :attested)
+    and @undecided == rulings.count(ruling => ruling.verdict is :undecided)
+    and @clashes.map(clash => clash.subject)
+      == rulings.filter(ruling => ruling.verdict is :irregular(_)).map(ruling => ruling.subject)
+    and every clash in @clashes {
+      any ruling in rulings { clash.is_from(ruling, max_examples) }
     }
+}
 
-    invariant attested
-      == checked[..at].count(one => verdict(comparison, one, min_support) is some(:attested))
-    invariant undecided
-      == checked[..at].count(one => verdict(comparison, one, min_support) is some(:undecided))
+spec fn Clash.is_from(self, ruling: Ruling, max_examples: ExampleCount) -> Bool {
+  @subject == ruling.subject
+    and ruling.verdict is :irregular(conflicts)
+    and @conflicts == conflicts.map(conflict => conflict.with_examples(max_examples))
+}
 
-    match evidence.judge(subject, min_support) {
-      :attested => attested += 1
-      :undecided => undecided += 1
-      :irregular(conflicts) => clashes.push(Clash.new(subject, conflicts, max_examples))
+fn Verdicts.new(rulings: [Ruling], max_examples: ExampleCount) -> Verdicts {
+  proved require every ruling in rulings {
+    if ruling.verdict is :irregular(conflicts) { cite_other_groups(conflicts, ruling.subject) }
+  }
+
+  claim result.sum_up(rulings, max_examples)
+
+  var verdicts = Verdicts { clashes: [], attested: 0, undecided: 0 }
+  for at, ruling in rulings {
+    invariant verdicts.sum_up(rulings[..at], max_examples)
+
+    match ruling.verdict {
+      :attested => verdicts.attested += 1
+      :undecided => verdicts.undecided += 1
+      :irregular(conflicts) =>
+        verdicts.clashes.push(Clash.new(ruling.subject, conflicts, max_examples))
     }
   }
 
-  Verdicts { clashes, attested, undecided }
+  verdicts
 }
 
 spec fn is_by_group(by_group: [List<Clash>]) -> Bool {

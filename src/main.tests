@@ -204,3 +204,12 @@ test "matches that are flagged themselves aren't a pattern that others break" wi
     expect printed.contains("3 findings in 13 groups.")
   })
 }
+
+test "a flagged match is left out of a pattern that's regular elsewhere" with scenarios {
+  initial: List<Text> = ["t a|θ a", "t e|θ e", "t i|θ i", "t o|t o"]
+  after_s: List<Text> = ["s t a|s t a", "s t e|s t e", "s t i|s t i", "s t u|s t u"]
+  with_tool(() => {
+    printed = run_on_groups("check --examples 9", initial + after_s + ["o t|o g"]).stdout
+    expect printed.contains("against 4 with t ~ t") and printed.contains("2 findings")
+  })
+}

@@ -186,7 +186,12 @@ fn count_alike(all: [Sighting], subject: Sighting, ways: [(Int, Trait)]) -> Int 
   )
 }
 
-fn is_irregular(all: [Sighting], subject: Sighting, min_support: Int) -> Bool {
+fn is_irregular(
+  all: [Sighting],
+  examples: [Sighting],
+  subject: Sighting,
+  min_support: Int,
+) -> Bool {
   same =
     all.filter(other => every side in 0..2 { other.spots[side].sound == subject.spots[side].sound })
   var attested = List<(Int, Trait)>()
@@ -204,7 +209,7 @@ fn is_irregular(all: [Sighting], subject: Sighting, min_support: Int) -> Bool {
       kept = subject.spots[side].sound
       for instead in ["p", "t", "s", "a", "i", "f", "θ", "-"] {
         if kept == "-" or instead == subject.spots[1 - side].sound { continue }
-        rivals = all.filter(
+        rivals = examples.filter(
           other => other.spots[side].sound == kept and other.spots[1 - side].sound == instead
         )
         if count_alike(rivals, subject, attested + [(side, shared)]) > min_support { return true }
@@ -218,7 +223,8 @@ fn is_irregular(all: [Sighting], subject: Sighting, min_support: Int) -> Bool {
 fn model_flags(table: Str, min_support: Int) -> List<Flag> {
   found = language_pairs.flat_map(languages => {
     all = sightings(aligned(table), languages)
-    all.filter(one => is_irregular(all, one, min_support))
+    regular = all.filter(one => not is_irregular(all, all, one, min_support))
+    all.filter(one => is_irregular(all, regular, one, min_support))
   })
 
   found.map(one => (one.group, one.column, one.words.join("|"))).sorted()
