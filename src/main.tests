@@ -213,3 +213,15 @@ test "a flagged match is left out of a pattern that's regular elsewhere" with sc
     expect printed.contains("against 4 with t ~ t") and printed.contains("2 findings")
   })
 }
+
+test "copies that may have cleared a flag don't go unmentioned" with scenarios {
+  flagged: List<Text> = ["p a|f a", "p e|f e", "p i|f i", "p o|p o/p u/p o n"]
+  with_tool(() => {
+    expect run_on_groups("check", flagged).exit_code == 1
+    expect run_on_groups(
+      each("check", "count"),
+      flagged + ["p o|p o", "p o|p u", "p o|p o n"],
+    ).stderr
+      == "soundmatch: words:8: warning: support may be miscounted, since group 3 shares its A and B words with two separate groups, 4 and 6\n"
+  })
+}
