@@ -117,13 +117,14 @@ fn plain_group(group: AlignedGroup, languages: [Text; 2]) -> PlainGroup {
 fn PlainGroup.has(self, pair: Pair) -> Bool { @pairs.any(own => own.words == pair.words) }
 fn PlainGroup.overlaps(self, other: PlainGroup) -> Bool { @pairs.any(pair => other.has(pair)) }
 
+fn PlainGroup.is_mixture(self, groups: [PlainGroup]) -> Bool {
+  related = groups.filter(other => other.overlaps(self))
+  related.any(a => related.any(b => not a.overlaps(b)))
+}
+
 // Mixtures go last, and otherwise the largest groups go first.
 fn by_precedence(groups: [PlainGroup]) -> List<PlainGroup> {
-  groups.sorted_by(group => {
-    related = groups.filter(other => other.overlaps(group))
-    is_mixture = related.any(a => related.any(b => not a.overlaps(b)))
-    (is_mixture, -group.words.size, group.words, group.name)
-  })
+  groups.sorted_by(group => (group.is_mixture(groups), -group.words.size, group.words, group.name))
 }
 
 fn sightings(groups: [AlignedGroup], languages: [Text; 2]) -> List<Sighting> {
@@ -379,4 +380,40 @@ test "nor do groups that combine two with no word in common" (seed: u64, min_sup
   for line in helpers.table_of(mixtures).lines()[1..] { padded.add("!{line}\n") }
   expect flags(padded, min_support).filter(flag => flag.0.to_int() is not none)
     == flags(table, min_support)
+}
+
+fn model_mixtures(table: Str) -> List<Text> {
+  names = language_pairs.flat_map(languages => {
+    groups = aligned(table).map(group => plain_group(group, languages))
+    groups.filter(group => group.is_mixture(groups)).map(group => group.name)
+  })
+
+  Set.of(names).keys().sorted()
+}
+
+test "copies of any rows change no count, unless a warning names each mixture" (seed: u64)
+    with scenarios {
+  set_time_limit(120s)
+  table = helpers.table_of(ragged_groups(seed)[..4])
+  var padded = copy table, rng = random.new(seed)
+  for line in table.lines()[1..] {
+    for prefix in ["!", "~"] {
+      if rng.below(3) > 0 { padded.add("{prefix}{line}\n") }
+    }
+  }
+
+  scenarios.run(
+    main.main,
+    autostart: false,
+    files: [("classes", helpers.classes), ("words", table), ("padded", padded)],
+    () => {
+      result = scenarios.run_command("count padded classes")
+      named =
+        result.stderr.lines().map(line => copy (line.cut_text("since group ").1 else "").cut(' ').0)
+      expect named.sorted() == model_mixtures(padded)
+      if named.is_empty() {
+        expect result == scenarios.run_command("count words classes")
+      }
+    },
+  )
 }
