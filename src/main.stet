@@ -45,11 +45,21 @@ fn load(words: cli.File, classes: cli.File) -> WordList {
   }
 
   list = word_list.read(read_text(words), inventory) catch BadLine(e) { fail trouble_at(words, e) }
-  for (line, sound) in list.unclassified() {
-    io.print_error("soundmatch: {words.text()}:{line}: warning: {sound} is in no class")
-  }
+  for (line, sound) in list.unclassified() { warn(words, line, "{sound} is in no class") }
 
   list
+}
+
+fn warn_of_mixtures(words: cli.File, lexicon: matches.Lexicon) {
+  for mixture in lexicon.mixtures() {
+    entries = lexicon.groups[mixture.group].entries
+    line = entries.map(entry => entry.lines[0]).min() else panic("a group has entries")
+    warn(words, line, report.mixture(mixture, lexicon.groups))
+  }
+}
+
+fn warn(file: cli.File, line: Int, message: Str) {
+  io.print_error("soundmatch: {file.text()}:{line}: warning: {message}")
 }
 
 fn print(text: Str) {
@@ -63,6 +73,7 @@ fn run(command: Command) -> u8 {
     :check(words, classes, check) => {
       list = load(words, classes)
       groups = list.groups.map(alignment.align_group)
+      warn_of_mixtures(words, matches.Lexicon.new(groups))
       found = findings.review(groups, check.min_support, check.examples)
       print(report.review(found, groups, list.inventory))
       if found.findings.is_empty() { 0 } else { 1 }
@@ -75,6 +86,7 @@ fn run(command: Command) -> u8 {
       list = load(words, classes)
       groups = list.groups.map(alignment.align_group)
       lexicon = matches.Lexicon.new(groups)
+      warn_of_mixtures(words, lexicon)
       for languages in lexicon.language_pairs() {
         print(report.counts(lexicon.compare(languages), list.inventory))
       }

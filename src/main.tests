@@ -171,7 +171,10 @@ test "a group that only repeats two others changes no finding and no count" with
   with_tool(() => {
     expect run_on_groups("check", six).stdout.starts_with("0 findings in 6 groups.")
     expect run_on_groups("check", seven).stdout.starts_with("0 findings in 7 groups.")
-    expect run_on_groups("count", seven) == run_on_groups("count", six)
+    expect run_on_groups("count", seven) == CommandResult {
+      ..run_on_groups("count", six),
+      stderr: "soundmatch: words:14: warning: support may be miscounted, since group 6 shares its A and B words with two separate groups, 3 and 4\n",
+    }
   })
 }
 

@@ -1,7 +1,7 @@
 // Turns aligned groups into the matches between each two languages.
 import ./alignment { AlignedGroup }
 import ./sounds { Phone, Sound }
-import ./witnesses { Cognates, Testimony, WordPair, is_mixture, overlap }
+import ./witnesses { Cognates, Strangers, Testimony, WordPair, is_mixture, overlap }
 
 // One word's side of a match. `phone` is none for a gap. Its neighbors are the nearest real sounds,
 // and are none at the edges of the word.
@@ -117,6 +117,26 @@ fn Lexicon.cognates(self, languages: Languages) -> Cognates {
   }
 
   all
+}
+
+pub data Mixture { group: Size, languages: Languages, strangers: Strangers }
+
+// The groups that are mixtures, in order, each with the first two languages that show it.
+pub fn Lexicon.mixtures(self) -> List<Mixture> {
+  var found = Map<Size, Mixture>()
+  for languages in @language_pairs() {
+    if not @has_variants(languages.0) and not @has_variants(languages.1) { continue }
+    for group, strangers in witnesses.find_mixtures(@cognates(languages)) {
+      _ = found.get_or_insert(group, Mixture { group, languages, strangers })
+    }
+  }
+
+  found.values().sorted_by(mixture => mixture.group)
+}
+
+// A mixture has several word pairs, so one of its languages has several words in it.
+fn Lexicon.has_variants(self, language: Str) -> Bool {
+  @entries[language].any((_, words) => words.size > 1)
 }
 
 pub fn Lexicon.compare(self, languages: Languages) -> Comparison {

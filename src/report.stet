@@ -4,7 +4,7 @@ import ./alignment { AlignedGroup }
 import ./contexts
 import ./evidence { Conflict }
 import ./findings { Clash, Finding, Review }
-import ./matches { Comparison, Correspondence, Match }
+import ./matches { Comparison, Correspondence, Match, Mixture }
 import ./sounds { Inventory, Phone, Sound }
 import ./word_list { Entry }
 
@@ -75,6 +75,15 @@ fn label(correspondence: Correspondence, inventory: Inventory) -> Text {
 
 fn phone_label(phone: Phone?, inventory: Inventory) -> Text {
   if phone is some(known) { inventory.label(known) } else { sounds.gap }
+}
+
+// The list can't say whether a mixture copies two groups or they copy it, so the linguist has to.
+pub fn mixture(found: Mixture, groups: [AlignedGroup]) -> Text {
+  (first, second) = found.languages
+  (a, b) = found.strangers
+  "support may be miscounted, since group {groups[found.group].name}"
+    + " shares its {first} and {second} words with two separate groups,"
+    + " {groups[min(a, b)].name} and {groups[max(a, b)].name}"
 }
 
 // With many languages, one wrong sound clashes with them all. The rest are only named.

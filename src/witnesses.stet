@@ -77,7 +77,7 @@ pub fn testimonies(all: Cognates) -> List<Testimony> {
       _rest.has(each) or mixtures.has(each) or is_heard(all, each, own, hearing.heard)
     }
 
-    if links_strangers(all, group, holders) {
+    if linked_strangers(all, group, holders) is not none {
       mixtures.push(group)
     } else {
       hearing.hear(group, pairs)
@@ -95,6 +95,22 @@ pub fn testimonies(all: Cognates) -> List<Testimony> {
   }
 
   hearing.heard
+}
+
+// Two groups that share no word pair.
+pub type Strangers = (Size, Size)
+
+// Each mixture, with two groups that it links.
+pub fn find_mixtures(all: Cognates) -> Map<Size, Strangers> {
+  claim every group, _ in all { result.has(group) == is_mixture(all, group) }
+
+  holders = holders_of(all)
+  var found = Map<Size, Strangers>()
+  for group, _ in all {
+    if linked_strangers(all, group, holders) is some(strangers) { found[group] = strangers }
+  }
+
+  found
 }
 
 spec fn is_heard(all: Cognates, group: Size, pairs: [WordPair], heard: [Testimony]) -> Bool {
@@ -240,11 +256,15 @@ fn overlapping(all: Cognates, group: Size, holders: Map<Forms, List<Size>>) -> S
   found
 }
 
-fn links_strangers(all: Cognates, group: Size, holders: Map<Forms, List<Size>>) -> Bool {
+// Returns the two groups that make this one a mixture.
+fn linked_strangers(all: Cognates, group: Size, holders: Map<Forms, List<Size>>) -> Strangers? {
   proved require lists_holders(holders, all)
-  claim result == is_mixture(all, group)
+  claim (result is not none) == is_mixture(all, group)
+  claim if result is some((a, b)) {
+    overlap(all, group, a) and overlap(all, group, b) and not overlap(all, a, b)
+  }
 
-  if all[group].size < 2 { return false }
+  if all[group].size < 2 { return none }
   related = overlapping(all, group, holders)
 
   // One of the two has to lack the commonest pair, so a pile of copies isn't searched pairwise.
@@ -252,7 +272,7 @@ fn links_strangers(all: Cognates, group: Size, holders: Map<Forms, List<Size>>) 
   for a in related {
     if all[a].any(pair => pair.forms == commonest.forms) { continue }
     for b in related {
-      if not share_a_pair(all, a, b) { return true }
+      if not share_a_pair(all, a, b) { return (a, b) }
     }
   }
 
@@ -266,7 +286,7 @@ fn links_strangers(all: Cognates, group: Size, holders: Map<Forms, List<Size>>) 
     }
   }
 
-  false
+  none
 }
 
 fn share_a_pair(all: Cognates, a: Size, b: Size) -> Bool {
