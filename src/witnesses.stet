@@ -63,6 +63,11 @@ pub fn testimonies(all: Cognates) -> List<Testimony> {
   // Every word pair is checked in some group, and is evidence if its group overlaps no other.
   claim every group, pairs in all { is_heard(all, group, pairs, result) }
 
+  // Only a mixture leaves a pair to another group. So any other two that overlap have one witness.
+  claim every group, pairs in all {
+    is_mixture(all, group) or is_heard_in_full(group, pairs, result)
+  }
+
   holders = holders_of(all)
   var hearing = Hearing {}, mixtures = List<Size>()
   for group, pairs in all {
@@ -77,10 +82,21 @@ pub fn testimonies(all: Cognates) -> List<Testimony> {
       _rest.has(each) or mixtures.has(each) or is_heard(all, each, own, hearing.heard)
     }
 
+    invariant every each, own in all {
+      _rest.has(each) or is_mixture(all, each) or is_heard_in_full(each, own, hearing.heard)
+    }
+
     if linked_strangers(all, group, holders) is not none {
       mixtures.push(group)
     } else {
+      proof repeats_one_witness(all, group, hearing.heard)
+      spec earlier = hearing.heard
       hearing.hear(group, pairs)
+      prove every one in hearing.heard {
+        not is_from(one, group, pairs, earlier) or is_direct(all, one)
+      } by {
+        stays_direct(all, group, earlier, one)
+      }
     }
   }
 
@@ -89,6 +105,10 @@ pub fn testimonies(all: Cognates) -> List<Testimony> {
     invariant every one in hearing.heard { is_direct(all, one) or mixtures[..at].has(one.group) }
     invariant every each, own in all {
       mixtures[at..].has(each) or is_heard(all, each, own, hearing.heard)
+    }
+
+    invariant every each, own in all {
+      is_mixture(all, each) or is_heard_in_full(each, own, hearing.heard)
     }
 
     hearing.hear(group, all[group])
@@ -122,6 +142,42 @@ spec fn is_heard(all: Cognates, group: Size, pairs: [WordPair], heard: [Testimon
   }
 }
 
+spec fn is_heard_in_full(group: Size, pairs: [WordPair], heard: [Testimony]) -> Bool {
+  every pair in pairs {
+    any one in heard { one.group == group and one.pair == pair }
+  }
+}
+
+spec fn have_one_witness(pairs: [WordPair], heard: [Testimony]) -> Bool {
+  every a in heard {
+    every b in heard {
+      if has_forms(pairs, a.pair.forms) and has_forms(pairs, b.pair.forms) {
+        a.witness == b.witness
+      }
+    }
+  }
+}
+
+// Unless a group is a mixture, any two that it repeats overlap, and so have one witness already.
+proof fn repeats_one_witness(all: Cognates, group: Size, heard: [Testimony]) {
+  require all.has(group) and not is_mixture(all, group) and is_consistent(heard)
+  require every one in heard {
+    all.get(one.group) is some(own)
+      and own.has(one.pair)
+      and is_heard_in_full(one.group, own, heard)
+  }
+
+  claim have_one_witness(all[group], heard)
+
+  prove every one in heard {
+    not has_forms(all[group], one.pair.forms) or overlap(all, group, one.group)
+  }
+
+  prove every a in heard {
+    every b in heard { not overlap(all, a.group, b.group) or a.witness == b.witness }
+  }
+}
+
 spec fn is_repeated(all: Cognates, group: Size) -> Bool {
   any other: Size { other != group and overlap(all, group, other) }
 }
@@ -131,6 +187,15 @@ spec fn is_direct(all: Cognates, one: Testimony) -> Bool {
   not is_mixture(all, one.group)
     and not is_mixture(all, one.witness)
     and overlap(all, one.witness, one.group)
+}
+
+proof fn stays_direct(all: Cognates, group: Size, earlier: [Testimony], one: Testimony) {
+  require all.has(group) and not is_mixture(all, group)
+  require every other in earlier {
+    is_direct(all, other) and holds(all, other.group, other.pair.forms)
+  }
+
+  claim if is_from(one, group, all[group], earlier) { is_direct(all, one) }
 }
 
 // The groups that have been taken so far. `firsts` has each word pair's first position in `heard`.
@@ -168,6 +233,8 @@ fn Hearing.hear(edit self, group: Size, pairs: [WordPair]) {
     }
   }
 
+  claim if have_one_witness(pairs, old @heard) { is_heard_in_full(group, pairs, @heard) }
+
   repeated = pairs.filter(pair => @firsts.has(pair.forms))
   witness = if repeated.first() is some(pair) { @heard[@firsts[pair.forms]].witness } else { group }
   for at, pair in pairs {
@@ -185,6 +252,10 @@ fn Hearing.hear(edit self, group: Size, pairs: [WordPair]) {
       every done in pairs[..at] {
         @heard.has(Testimony { group, pair: done, witness, is_evidence: true })
       }
+    }
+
+    invariant if have_one_witness(pairs, old @heard) {
+      is_heard_in_full(group, pairs[..at], @heard)
     }
 
     first = @firsts.get_or_insert(pair.forms, @heard.size)
