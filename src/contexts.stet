@@ -19,6 +19,8 @@ pub const position = Scope { before: :presence, after: :presence }
 // The position together with the classes of both neighbors.
 pub const frame = Scope { before: :class, after: :class }
 
+pub const same_neighbors = Scope { before: :sound, after: :sound }
+
 // The scopes short of a frame that a sound change may depend on.
 pub const conditions: [Scope; 5] = [
   Scope { before: :sound, after: :nothing },
@@ -61,6 +63,16 @@ pub proof fn a_frame_is_the_neighbors_classes(a: Match, b: Match, side: Side) {
   claim shares(a, b, in_word(side, frame))
     == (a.halves[side].before?.class == b.halves[side].before?.class
       and a.halves[side].after?.class == b.halves[side].after?.class)
+}
+
+pub proof fn anywhere_is_the_whole_list(a: Match, b: Match, side: Side) {
+  claim shares(a, b, in_word(side, anywhere)) and shares(a, b, [anywhere; 2])
+}
+
+pub proof fn same_neighbors_are_the_same_sounds(a: Match, b: Match) {
+  claim shares(a, b, [same_neighbors; 2]) == every side in 0..2 {
+    a.halves[side].before == b.halves[side].before and a.halves[side].after == b.halves[side].after
+  }
 }
 
 fn Scope.joins(self, a: Half, b: Half) -> Bool {

@@ -1,13 +1,13 @@
 // Weighs each match against what the other groups show for the same two languages.
-import ./contexts { Context, Scope, Side, anywhere, frame, in_word, narrowed, position, shares }
+import ./contexts {
+  Context, Scope, Side, anywhere, frame, in_word, narrowed, position, same_neighbors, shares,
+}
 import ./matches { Comparison, Correspondence, Match }
 
 // How many other groups make a correspondence well attested.
 pub type MinSupport = Int where it >= 1
 
 pub type ExampleCount = Int where it >= 1
-
-const same_neighbors = Scope { before: :sound, after: :sound }
 
 const no_matches = Set<Match>()
 
