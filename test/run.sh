@@ -33,5 +33,12 @@ expect_text out '2 findings in 24 groups.'
 expect_exit 2 "$PROGRAM" align missing classes
 expect_text err 'no such file or folder'
 
+to_full_disk() { "$@" > /dev/full; }
+
+for command in check align count; do
+  expect_exit 2 to_full_disk "$PROGRAM" $command "$sample/romance.tsv" "$sample/classes.txt"
+  expect_text err 'the output is incomplete'
+done
+
 expect_exit 0 "$PROGRAM" --help
 expect_text out usage
