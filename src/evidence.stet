@@ -183,7 +183,6 @@ pub fn judge(comparison: Comparison, min_support: MinSupport) -> List<Ruling> {
   prove every ruling in rulings {
     if ruling.verdict is :irregular(conflicts) { cite_other_groups(conflicts, ruling.subject) }
   } by {
-    prove (comparison.matches + comparison.repeats).has(ruling.subject)
     other_witnesses_are_other_groups(evidence, ruling, doubtful, min_support, comparison)
   }
 

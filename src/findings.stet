@@ -234,13 +234,6 @@ fn tied_findings(group: Size, clashes: [Clash]) -> List<Finding> {
   by_suspects = clashes.group_by(clash => tied[clash.subject.column])
   prove every clash: Clash {
     by_suspects.entry_list().sum(part => part.value.count_of(clash)) == clashes.count_of(clash)
-  } by {
-    sum_by_groups(
-      clashes,
-      each => tied[each.subject.column],
-      by_suspects,
-      each => Int(each == clash),
-    )
   }
 
   var findings = List<Finding>()
@@ -261,7 +254,6 @@ fn tie(group: Size, clashes: [Clash]) -> Finding {
   claim result.clashes == clashes
 
   suspects = entries_in(clashes)
-  prove every clash in clashes { suspects.has(clash.subject.halves[0].entry) }
   Finding { group, suspects, clashes }
 }
 

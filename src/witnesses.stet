@@ -168,14 +168,6 @@ proof fn repeats_one_witness(all: Cognates, group: Size, heard: [Testimony]) {
   }
 
   claim have_one_witness(all[group], heard)
-
-  prove every one in heard {
-    not has_forms(all[group], one.pair.forms) or overlap(all, group, one.group)
-  }
-
-  prove every a in heard {
-    every b in heard { not overlap(all, a.group, b.group) or a.witness == b.witness }
-  }
 }
 
 spec fn is_repeated(all: Cognates, group: Size) -> Bool {
