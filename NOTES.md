@@ -1,11 +1,18 @@
 # Notes
 
 ## Open questions about the spec
-- **What if a group repeats word pairs from two groups that share none?** Rules 3 and 4 pull apart
-  on such a *mixture*. `p o`, `p u` and a group with both may be two groups and a careless copy, or
-  one group and two partial copies, and the list can't say which. Taken as two groups, since counting
-  one would flag a match that three groups with no word in common attest. The price is that copying a
-  group's word pairs into separate new groups splits it, and each part then counts.
+- **Should a list with a mixture be refused?** A *mixture* repeats word pairs from two groups that
+  share none. `p o`, `p u` and a group with both may be two groups and a careless copy, or one group
+  and two partial copies, and the list can't say which. Taken as two groups, with a warning, so rules
+  2 to 4 can fail where there is one:
+  - Copying a group's word pairs into separate new groups splits it, and each part then counts.
+  - A mixture's new words can support its own copy. With `p o ~ f o` and `p o ~ p o` as groups too,
+    the group `p o ~ f o / p o / p o n` gives p ~ p twice.
+  - A chain of groups, each sharing a pair with the next, may count as just two, though three of them
+    have no word in common.
+
+  Refusing the list would close all three, but a word with several meanings can make an honest
+  mixture. Counting all linked groups as one would close the first two, and widen the third.
 - **What is a context?** Taken as a sound's position together with the classes of both its neighbors,
   in either of the two words. Support there always clears a match. Support in a wider setting, such
   as "before a vowel", clears it too, unless the match is rare in a narrower part of that setting
@@ -17,7 +24,10 @@
   changes it.
 - **Is a word that's in two groups a duplicate?** It may be a homophone, so by itself it isn't. The
   same *pair* of words in two groups is, and those groups then count as one for those two languages,
-  unless one is a mixture.
+  unless one is a mixture. So a borrowed word in three groups, with a different partner in each,
+  attests itself. The alternative is that groups which share a word count as one.
+- **May a comment follow a class on its line?** Taken as no, so `#` and the words after it are sounds
+  of that class. The alternative is that `#` can't be a sound.
 
 ## Rules that must always hold
 1. Taking the gaps out of an alignment gives back exactly the sounds that I typed.
