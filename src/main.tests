@@ -228,3 +228,39 @@ test "copies that may have cleared a flag don't go unmentioned" with scenarios {
       == "soundmatch: words:8: warning: support may be miscounted, since group 3 shares its A and B words with two separate groups, 4 and 6\n"
   })
 }
+
+const p_to_f: List<Text> = ["p a|f a", "p e|f e", "p i|f i"]
+
+// The first line of each finding, and the summary.
+fn headlines(printed: Str) -> List<Str> {
+  printed.lines().filter(line => not line.is_empty() and not line.starts_with(" "))
+}
+
+test "a loan is still flagged when its word pairs are entered again as groups" with scenarios {
+  copied: List<Text> = ["p o|p o/p o n/p o s", "p o|p o", "p o|p o n", "p o|p o s"]
+  with_tool(() => {
+    result = run_on_groups("check", p_to_f + copied)
+    expect headlines(result.stdout) == [
+      "3: possible borrowing in A (line 8) or B (line 9) or B (line 10) or B (line 11)",
+      "4: possible borrowing in A (line 12) or B (line 13)",
+      "5: possible borrowing in A (line 14) or B (line 15)",
+      "6: possible borrowing in A (line 16) or B (line 17)",
+      "4 findings in 7 groups. Sound matches: 3 well attested, 6 irregular, 13 with too little evidence to judge.",
+    ]
+
+    expect result.stdout.count("is in 0 other groups, against 3 with p ~ f") == 6
+    expect result.exit_code == 1 and result.stderr.contains("miscounted")
+  })
+}
+
+test "a group's new words don't support a copy of its other words" with scenarios {
+  with_tool(() => {
+    result = run_on_groups("count", ["p o|f o", "p o|p o", "p o|f o/p o/p o n"])
+    expect result.stdout.lines().filter(line => line.contains(" in ")) == [
+      "  - ~ n in 1 group",
+      "  o ~ o in 1 group",
+      "  p ~ f in 1 group",
+      "  p ~ p in 1 group",
+    ]
+  })
+}
