@@ -122,18 +122,28 @@ fn PlainGroup.is_mixture(self, groups: [PlainGroup]) -> Bool {
   related.any(a => related.any(b => not a.overlaps(b)))
 }
 
-// Mixtures go last, and otherwise the largest groups go first.
+// The largest groups go first.
 fn by_precedence(groups: [PlainGroup]) -> List<PlainGroup> {
-  groups.sorted_by(group => (group.is_mixture(groups), -group.words.size, group.words, group.name))
+  groups.sorted_by(group => (-group.words.size, group.words, group.name))
 }
 
-fn sightings(groups: [AlignedGroup], languages: [Text; 2]) -> List<Sighting> {
+// The group itself, and all that share a pair of words with it, directly or through a chain.
+fn PlainGroup.linked(self, groups: [PlainGroup]) -> List<PlainGroup> {
+  var found: List<PlainGroup> = [self]
+  loop {
+    further = groups.filter(other => not found.has(other) and found.any(one => one.overlaps(other)))
+    if further.is_empty() { return found }
+    found.append(further)
+  }
+}
+
+fn sightings(aligned_groups: [AlignedGroup], languages: [Text; 2]) -> List<Sighting> {
+  groups = aligned_groups.map(each => plain_group(each, languages))
   var all = List<Sighting>()
-  for group in by_precedence(groups.map(each => plain_group(each, languages))) {
+  for group in by_precedence(groups) {
     earlier = group.pairs.flat_map(pair => all.filter(one => one.words == pair.words))
-    witness = earlier.first()?.witness else group.name
+    witness = group.linked(groups).map(one => one.name).sorted().join(" ")
     for Pair { words, rows } in group.pairs {
-      if earlier.any(one => one.words == words and one.witness != witness) { continue }
       is_evidence = any side in 0..2 { earlier.all(one => one.words[side] != words[side]) }
       for column in 0..rows[0].size {
         spots = [spot(rows[0], column), spot(rows[1], column)]
@@ -298,15 +308,7 @@ test "count prints the model's tallies" (seed: u64) with scenarios {
 test "the ragged lists do have irregular matches, and mixtures" {
   tables = List.filled_by(20, seed => helpers.table_of(ragged_groups(u64(seed))))
   expect tables.count(table => not flags(table).is_empty()) >= 10
-
-  // Only a mixture has word pairs that are left for another group.
-  with_mixtures = tables.count(table => {
-    groups = aligned(table)
-    seen = Set.of(sightings(groups, language_pairs[0]).map(one => (one.group, one.words)))
-    seen.size < groups.sum(group => plain_group(group, language_pairs[0]).pairs.size)
-  })
-
-  expect with_mixtures >= 10
+  expect tables.count(table => not model_mixtures(table).is_empty()) >= 10
 }
 
 test "the random lists do have irregular matches" {
@@ -391,17 +393,30 @@ fn model_mixtures(table: Str) -> List<Text> {
   Set.of(names).keys().sorted()
 }
 
-test "copies of any rows change no count, unless a warning names each mixture" (seed: u64)
-    with scenarios {
-  set_time_limit(120s)
-  table = helpers.table_of(ragged_groups(seed)[..4])
+// Adds three groups for each, with some or all of its rows. Their names sort on both sides of its.
+fn with_copies(table: Str, seed: u64) -> Text {
   var padded = copy table, rng = random.new(seed)
   for line in table.lines()[1..] {
-    for prefix in ["!", "~"] {
+    for prefix in ["!", "~", "~~"] {
       if rng.below(3) > 0 { padded.add("{prefix}{line}\n") }
     }
   }
 
+  padded
+}
+
+test "copies of any rows change no flag of the originals" (seed: u64, min_support: Support) {
+  set_time_limit(120s)
+  table = helpers.table_of(ragged_groups(seed))
+  expect flags(with_copies(table, seed), min_support).filter(flag => flag.0.to_int() is not none)
+    == flags(table, min_support)
+}
+
+test "copies of any rows change no count, and a warning names each mixture" (seed: u64)
+    with scenarios {
+  set_time_limit(120s)
+  table = helpers.table_of(ragged_groups(seed)[..4])
+  padded = with_copies(table, seed)
   scenarios.run(
     main.main,
     autostart: false,
@@ -411,9 +426,7 @@ test "copies of any rows change no count, unless a warning names each mixture" (
       named =
         result.stderr.lines().map(line => copy (line.cut_text("since group ").1 else "").cut(' ').0)
       expect named.sorted() == model_mixtures(padded)
-      if named.is_empty() {
-        expect result == scenarios.run_command("count words classes")
-      }
+      expect result.stdout == scenarios.run_command("count words classes").stdout
     },
   )
 }

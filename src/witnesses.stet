@@ -44,12 +44,35 @@ pub spec fn is_mixture(all: Cognates, group: Size) -> Bool {
   }
 }
 
+// A chain of at most this many steps leads from a to b, and each step is a shared word pair.
+spec fn has_chain(all: Cognates, a: Size, b: Size, steps: Int) -> Bool {
+  decreases steps
+
+  a == b
+    or steps > 0 and any via: Size { has_chain(all, a, via, steps - 1) and overlap(all, via, b) }
+}
+
+spec data Steps { count: Int }
+
+// They're one group, or they share a word pair, directly or through a chain of groups.
+pub spec fn are_linked(all: Cognates, a: Size, b: Size) -> Bool {
+  opaque
+  any steps: Steps { has_chain(all, a, b, steps.count) }
+}
+
 // Of the groups that have a word pair, the first gives the evidence. But mixtures go last, or the
 // groups that one draws on would all join its witness, and stop supporting each other.
 pub fn testimonies(all: Cognates) -> List<Testimony> {
   claim every one in result { all.get(one.group) is some(pairs) and pairs.has(one.pair) }
 
   claim is_consistent(result)
+
+  // Linked groups count as one, and any others count separately.
+  claim every a in result {
+    every b in result {
+      (a.witness == b.witness) == are_linked(all, a.group, b.group)
+    }
+  }
 
   // Two groups that share no word pair count separately, unless one is a mixture itself.
   claim every a in result {
