@@ -54,20 +54,28 @@ test "several words in one language don't make their group count twice, and nor 
 const p_kept: List<Text> = ["p o|p o", "p u|p u"]
 const both_kept = "p o/p u|p o/p u"
 
-test "a group that repeats word pairs from two others takes no support away" {
-  expect flagged(p_to_f + p_kept + ["p o n|p o n", both_kept]).is_empty()
-  expect flagged(p_to_f + p_kept + ["p o n|p o n", "p o/p u/p u s|p o/p u/p u s"]).is_empty()
-  expect flagged(p_to_f + ["p o|p o", "p a/p e|f a/f e"]) == ["3:0"]
+test "a group that repeats word pairs from two others joins them, so they lose support" {
+  expect flagged(p_to_f + p_kept + ["p o n|p o n", both_kept])
+    == ["3:0", "4:0", "5:0", "6:0", "6:0", "6:0", "6:0"]
+  expect flagged(p_to_f + p_kept + ["p o n|p o n", "p o/p u/p u s|p o/p u/p u s"]).has("5:0")
+  expect flagged(p_to_f + ["p o|p o", "p a/p e|f a/f e"]).is_empty()
 }
 
-test "nor does it if it's smaller than they are" {
+test "so it does if it's smaller than they are" {
   larger: List<Text> = ["p o/p o l/p o r|p o/p o m", "p u/p u l/p u r|p u/p u m"]
-  expect flagged(p_to_f + larger + ["p o n|p o n", both_kept]).is_empty()
+  expect flagged(p_to_f + larger + ["p o n|p o n"]).is_empty()
+  expect flagged(p_to_f + larger + ["p o n|p o n", both_kept]).has("5:0")
 }
 
-test "and it adds none, though it pairs their words in new ways" {
-  expect flagged(p_to_f + p_kept + [both_kept]) == ["3:0", "4:0", "5:0", "5:0", "5:0"]
+test "it adds no support to them, and all of its pairs are checked" {
+  expect flagged(p_to_f + p_kept + [both_kept]) == ["3:0", "4:0", "5:0", "5:0", "5:0", "5:0"]
   expect flagged(["p a|f a", "p e|f e", "p o|p o", "p a/p e|f a/f e"]).is_empty()
+}
+
+test "its crosswise pairs are evidence only if it goes before the groups that it repeats" {
+  others: List<Text> = ["p a|f a", "p e|f e", "p o|p o", "p i/k u|b i/f u"]
+  expect flagged(others + ["p i|b i", "k u|f u"]).has("2:0")
+  expect not flagged(others + ["p i/m/n/s|b i", "k u/m/n/s|f u"]).has("2:0")
 }
 
 test "its new words are still evidence" {

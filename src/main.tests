@@ -165,16 +165,26 @@ test "an extra sound comes with examples, though none says what should be there"
   })
 }
 
-test "a group that only repeats two others changes no finding and no count" with scenarios {
+test "a group that repeats two others joins them, with a warning" with scenarios {
   six: List<Text> = ["p a|f a", "p e|f e", "p i|f i", "p o|p o", "p u|p u", "p o n|p o n"]
   seven = six + ["p o/p u|p o/p u"]
   with_tool(() => {
     expect run_on_groups("check", six).stdout.starts_with("0 findings in 6 groups.")
-    expect run_on_groups("check", seven).stdout.starts_with("0 findings in 7 groups.")
-    expect run_on_groups("count", seven) == CommandResult {
-      ..run_on_groups("count", six),
-      stderr: "soundmatch: words:14: warning: support may be miscounted, since group 6 shares its A and B words with two separate groups, 3 and 4\n",
-    }
+    printed = run_on_groups("check", seven).stdout
+    expect headlines(printed) == [
+      "6: possible borrowing in A (line 14) or A (line 15) or B (line 16) or B (line 17)",
+      "3: possible borrowing in A (line 8) or B (line 9)",
+      "4: possible borrowing in A (line 10) or B (line 11)",
+      "5: possible borrowing in A (line 12) or B (line 13)",
+      "4 findings in 7 groups. Sound matches: 3 well attested, 7 irregular, 11 with too little evidence to judge.",
+    ]
+
+    expect printed.count("is in 1 other group, against 3 with p ~ f") == 6
+    counted = run_on_groups("count", seven)
+    expect counted.stdout.contains("p ~ p in 2 groups")
+      and counted.stdout.contains("o ~ u in 1 group")
+    expect counted.stderr
+      == "soundmatch: words:14: warning: support may be miscounted, since group 6 shares its A and B words with two separate groups, 3 and 4\n"
   })
 }
 
@@ -217,7 +227,7 @@ test "a flagged match is left out of a pattern that's regular elsewhere" with sc
   })
 }
 
-test "copies that may have cleared a flag don't go unmentioned" with scenarios {
+test "check and count both warn of a group whose word pairs are entered again" with scenarios {
   flagged: List<Text> = ["p a|f a", "p e|f e", "p i|f i", "p o|p o/p u/p o n"]
   with_tool(() => {
     expect run_on_groups("check", flagged).exit_code == 1
@@ -253,14 +263,25 @@ test "a loan is still flagged when its word pairs are entered again as groups" w
   })
 }
 
+// The lines of `count` that give a correspondence's total.
+fn totals(printed: Str) -> List<Str> {
+  printed.lines().filter(line => line.contains(" in ")).map(line => line.trim())
+}
+
 test "a group's new words don't support a copy of its other words" with scenarios {
   with_tool(() => {
     result = run_on_groups("count", ["p o|f o", "p o|p o", "p o|f o/p o/p o n"])
-    expect result.stdout.lines().filter(line => line.contains(" in ")) == [
-      "  - ~ n in 1 group",
-      "  o ~ o in 1 group",
-      "  p ~ f in 1 group",
-      "  p ~ p in 1 group",
+    expect totals(result.stdout)
+      == ["- ~ n in 1 group", "o ~ o in 1 group", "p ~ f in 1 group", "p ~ p in 1 group"]
+  })
+}
+
+test "a chain of groups counts as one, and a group apart from it as another" with scenarios {
+  chain: List<Text> = ["p a|p a", "p a|p a/p e", "p a|p e/p i", "p a|p i"]
+  with_tool(() => {
+    expect totals(run_on_groups("count", chain + ["p u|p u"]).stdout) == [
+      "p ~ p in 2 groups", "a ~ a in 1 group", "a ~ e in 1 group", "a ~ i in 1 group",
+      "u ~ u in 1 group",
     ]
   })
 }

@@ -1,13 +1,13 @@
 // Turns aligned groups into the matches between each two languages.
 import ./alignment { AlignedGroup }
 import ./sounds { Phone, Sound }
-import ./witnesses { Cognates, Strangers, Testimony, WordPair, is_mixture, overlap }
+import ./witnesses { Cognates, Strangers, Testimony, WordPair, are_linked }
 
 // One word's side of a match. `phone` is none for a gap. Its neighbors are the nearest real sounds,
 // and are none at the edges of the word.
 pub data Half { entry: Size, phone: Phone?, before: Phone?, after: Phone? }
 
-// One column of two aligned words. Groups that duplicate each other have the same `witness`.
+// One column of two aligned words. Groups that are linked have the same `witness`.
 pub data Match { group: Size, column: Size, witness: Size, halves: [Half; 2] }
 
 // The sounds that face each other in a match.
@@ -147,13 +147,11 @@ pub fn Lexicon.compare(self, languages: Languages) -> Comparison {
     }
   }
 
-  // Groups that share no word pair have different witnesses, unless one is a mixture.
+  // Linked groups have one witness, and any others have different ones.
   spec all = @cognates(languages)
   claim every a in result.matches + result.repeats {
     every b in result.matches + result.repeats {
-      if a.witness == b.witness {
-        overlap(all, a.group, b.group) or is_mixture(all, a.group) or is_mixture(all, b.group)
-      }
+      (a.witness == b.witness) == are_linked(all, a.group, b.group)
     }
   }
 

@@ -24,6 +24,22 @@ test "two words of one language aren't compared" {
 
 test "a word pair in two groups counts once, in the larger group" {
   between = comparisons(["p|f", "p|f|b", "p|b"])[0]
-  expect between.matches.map(one => (one.group, one.witness)) == [(1, 1), (2, 2)]
-  expect between.repeats.map(one => (one.group, one.witness)) == [(0, 1)]
+  expect between.matches.map(one => (one.group, one.witness)) == [(1, 0), (2, 2)]
+  expect between.repeats.map(one => (one.group, one.witness)) == [(0, 0)]
+}
+
+// The groups that have a pair of the two languages, by their witnesses.
+fn linked_groups(comparison: Comparison) -> List<List<Size>> {
+  by_witness = (comparison.matches + comparison.repeats).group_by(one => one.witness)
+  by_witness.map((_, found) => Set.of(found.map(one => one.group)).keys().sorted()).sorted()
+}
+
+test "a chain links groups that share no pair, in whatever order it's met" {
+  chain: List<Text> = ["p|f/b/t", "p|t/d", "p|d/k", "p|k/g/s"]
+  expect linked_groups(comparisons(chain + ["t|t"])[0]) == [[0, 1, 2, 3], [4]]
+}
+
+test "one word with different partners links nothing, and a link is only for its two languages" {
+  expect comparisons(["p|f|b", "p|f|p", "p|b|t"]).map(linked_groups)
+    == [[[0, 1], [2]], [[0], [1], [2]], [[0], [1], [2]]]
 }

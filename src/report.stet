@@ -77,7 +77,7 @@ fn phone_label(phone: Phone?, inventory: Inventory) -> Text {
   if phone is some(known) { inventory.label(known) } else { sounds.gap }
 }
 
-// The list can't say whether a mixture copies two groups or they copy it, so the linguist has to.
+// A mixture makes two groups count as one, and only the linguist can say whether they should.
 pub fn mixture(found: Mixture, groups: [AlignedGroup]) -> Text {
   (first, second) = found.languages
   (a, b) = found.strangers

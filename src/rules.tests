@@ -367,23 +367,6 @@ test "nor do copies of some of a ragged group's languages" (seed: u64) {
   expect flags(padded).filter(flag => flag.0.to_int() is not none) == flags(table)
 }
 
-test "nor do groups that combine two with no word in common" (seed: u64, min_support: Support) {
-  groups = random_groups(seed, 3)
-  var mixtures = List<Text>(), rng = random.new(seed)
-  for group in groups {
-    mixture = combined(group, groups[rng.below(groups.size)])
-    if mixture.split('|').all(words => Set.of(words.split('/').list()).size == 2) {
-      mixtures.push(mixture)
-    }
-  }
-
-  table = helpers.table_of(groups)
-  var padded = copy table
-  for line in helpers.table_of(mixtures).lines()[1..] { padded.add("!{line}\n") }
-  expect flags(padded, min_support).filter(flag => flag.0.to_int() is not none)
-    == flags(table, min_support)
-}
-
 fn model_mixtures(table: Str) -> List<Text> {
   names = language_pairs.flat_map(languages => {
     groups = aligned(table).map(group => plain_group(group, languages))

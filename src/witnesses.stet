@@ -1,5 +1,8 @@
 // Decides which groups are independent evidence about two languages. Support is counted in
-// witnesses. A witness is a group, or several groups that repeat a pair of words.
+// witnesses. A witness is a group, or several that are linked by shared pairs of words.
+part proofs/witnesses
+
+import graph
 
 // A word of each language, in its standard spelling.
 pub type Forms = (Str, Str)
@@ -60,8 +63,7 @@ pub spec fn are_linked(all: Cognates, a: Size, b: Size) -> Bool {
   any steps: Steps { has_chain(all, a, b, steps.count) }
 }
 
-// Of the groups that have a word pair, the first gives the evidence. But mixtures go last, or the
-// groups that one draws on would all join its witness, and stop supporting each other.
+// The groups are taken in order, and only the first that has a word pair can give it as evidence.
 pub fn testimonies(all: Cognates) -> List<Testimony> {
   claim every one in result { all.get(one.group) is some(pairs) and pairs.has(one.pair) }
 
@@ -74,70 +76,129 @@ pub fn testimonies(all: Cognates) -> List<Testimony> {
     }
   }
 
-  // Two groups that share no word pair count separately, unless one is a mixture itself.
-  claim every a in result {
-    every b in result {
-      if a.witness == b.witness {
-        overlap(all, a.group, b.group) or is_mixture(all, a.group) or is_mixture(all, b.group)
-      }
-    }
-  }
-
-  // Every word pair is checked in some group, and is evidence if its group overlaps no other.
+  // Every word pair is checked in its own group, and is evidence if that group overlaps no other.
   claim every group, pairs in all { is_heard(all, group, pairs, result) }
 
-  // Only a mixture leaves a pair to another group. So any other two that overlap have one witness.
-  claim every group, pairs in all {
-    is_mixture(all, group) or is_heard_in_full(group, pairs, result)
+  firsts = first_holders(all)
+  witnesses = witnesses_of(all, firsts)
+  var heard = List<Testimony>()
+  for group, pairs in all {
+    invariant every one in heard {
+      all.get(one.group) is some(own)
+        and own.has(one.pair)
+        and witnesses.get(one.group) == one.witness
+    }
+
+    invariant every each, own in all { _rest.has(each) or is_heard(all, each, own, heard) }
+
+    witness = witnesses[group]
+    repeated = pairs.filter(pair => firsts[pair.forms] != group)
+    heard.append(pairs.map(pair => Testimony {
+      group,
+      pair,
+      witness,
+      is_evidence: not recombines(pair, repeated),
+    }))
   }
 
-  holders = holders_of(all)
-  var hearing = Hearing {}, mixtures = List<Size>()
+  prove every a in heard {
+    every b in heard {
+      if a.group == b.group or a.pair.forms == b.pair.forms { are_linked(all, a.group, b.group) }
+    }
+  } by {
+    if a.group != b.group { link_extends(all, a.group, a.group, b.group) }
+  }
+
+  heard
+}
+
+spec fn is_heard(all: Cognates, group: Size, pairs: [WordPair], heard: [Testimony]) -> Bool {
+  every pair in pairs {
+    any one in heard {
+      one.group == group and one.pair == pair and (one.is_evidence or is_repeated(all, group))
+    }
+  }
+}
+
+spec fn is_repeated(all: Cognates, group: Size) -> Bool {
+  any other: Size { other != group and overlap(all, group, other) }
+}
+
+spec fn names_holders(firsts: Map<Forms, Size>, all: Cognates) -> Bool {
+  (every forms, group in firsts { holds(all, group, forms) }) and every _, pairs in all {
+    every pair in pairs { firsts.has(pair.forms) }
+  }
+}
+
+// The first group that has each word pair.
+fn first_holders(all: Cognates) -> Map<Forms, Size> {
+  claim names_holders(result, all)
+
+  var firsts = Map<Forms, Size>()
   for group, pairs in all {
-    invariant every one in hearing.heard { all.get(one.group) is some(own) and own.has(one.pair) }
-    invariant every one in hearing.heard { not _rest.has(one.group) and is_direct(all, one) }
-    invariant mixtures.all_distinct(each => each)
-    invariant every each in mixtures {
-      all.has(each) and not _rest.has(each) and is_mixture(all, each)
-    }
+    for pair in pairs { _ = firsts.get_or_insert(pair.forms, group) }
+  }
 
-    invariant every each, own in all {
-      _rest.has(each) or mixtures.has(each) or is_heard(all, each, own, hearing.heard)
-    }
+  firsts
+}
 
-    invariant every each, own in all {
-      _rest.has(each) or is_mixture(all, each) or is_heard_in_full(each, own, hearing.heard)
-    }
+// Each group's witness, which is the lowest number among the groups that it's linked to.
+fn witnesses_of(all: Cognates, firsts: Map<Forms, Size>) -> Map<Size, Size> {
+  proved require names_holders(firsts, all)
+  claim every group, _ in all { result.has(group) }
+  claim every a, first in result {
+    every b, second in result { (first == second) == are_linked(all, a, b) }
+  }
 
-    if linked_strangers(all, group, holders) is not none {
-      mixtures.push(group)
-    } else {
-      proof repeats_one_witness(all, group, hearing.heard)
-      spec earlier = hearing.heard
-      hearing.hear(group, pairs)
-      prove every one in hearing.heard {
-        not is_from(one, group, pairs, earlier) or is_direct(all, one)
+  var sets = graph.UnionFind.new()
+  for group, pairs in all {
+    invariant joins_only_linked(sets, all)
+    invariant every each, own in all { _rest.has(each) or joins_holders(sets, each, own, firsts) }
+
+    spec before = sets
+    for at, pair in pairs {
+      invariant joins_holders(sets, group, pairs[..at], firsts)
+      invariant every a: Size {
+        every b: Size { not are_joined(before, a, b) or are_joined(sets, a, b) }
+      }
+
+      first = firsts[pair.forms]
+      spec apart = sets
+      _ = sets.union(group, first)
+      prove holds(all, group, pair.forms) and overlap(all, group, first)
+      prove every a: Size {
+        every b: Size {
+          if are_joined(sets, a, b) { are_linked(all, a, b) }
+        }
       } by {
-        stays_direct(all, group, earlier, one)
+        joining_keeps_links(all, apart, group, first, a, b)
       }
     }
   }
 
-  for at, group in mixtures {
-    invariant every one in hearing.heard { all.get(one.group) is some(own) and own.has(one.pair) }
-    invariant every one in hearing.heard { is_direct(all, one) or mixtures[..at].has(one.group) }
-    invariant every each, own in all {
-      mixtures[at..].has(each) or is_heard(all, each, own, hearing.heard)
+  prove every a: Size {
+    every b: Size {
+      if overlap(all, a, b) { are_joined(sets, a, b) }
     }
-
-    invariant every each, own in all {
-      is_mixture(all, each) or is_heard_in_full(each, own, hearing.heard)
-    }
-
-    hearing.hear(group, all[group])
   }
 
-  hearing.heard
+  proof linked_are_joined(all, sets)
+  spec joined = sets
+  var witnesses = Map<Size, Size>()
+  for group, _ in all {
+    invariant every a: Int { sets.smallest_in_set(a) == joined.smallest_in_set(a) }
+    invariant every each, witness in witnesses { witness == joined.smallest_in_set(each) }
+
+    witnesses[group] = sets.find(group)
+  }
+
+  witnesses
+}
+
+// True if the pair is repeated, or only pairs the words of repeated ones crosswise.
+fn recombines(pair: WordPair, repeated: [WordPair]) -> Bool {
+  repeated.any(other => other.forms.0 == pair.forms.0)
+    and repeated.any(other => other.forms.1 == pair.forms.1)
 }
 
 // Two groups that share no word pair.
@@ -154,137 +215,6 @@ pub fn find_mixtures(all: Cognates) -> Map<Size, Strangers> {
   }
 
   found
-}
-
-spec fn is_heard(all: Cognates, group: Size, pairs: [WordPair], heard: [Testimony]) -> Bool {
-  every pair in pairs {
-    any one in heard {
-      one.pair.forms == pair.forms
-        and (is_repeated(all, group) or one.group == group and one.pair == pair and one.is_evidence)
-    }
-  }
-}
-
-spec fn is_heard_in_full(group: Size, pairs: [WordPair], heard: [Testimony]) -> Bool {
-  every pair in pairs {
-    any one in heard { one.group == group and one.pair == pair }
-  }
-}
-
-spec fn have_one_witness(pairs: [WordPair], heard: [Testimony]) -> Bool {
-  every a in heard {
-    every b in heard {
-      if has_forms(pairs, a.pair.forms) and has_forms(pairs, b.pair.forms) {
-        a.witness == b.witness
-      }
-    }
-  }
-}
-
-// Unless a group is a mixture, any two that it repeats overlap, and so have one witness already.
-proof fn repeats_one_witness(all: Cognates, group: Size, heard: [Testimony]) {
-  require all.has(group) and not is_mixture(all, group) and is_consistent(heard)
-  require every one in heard {
-    all.get(one.group) is some(own)
-      and own.has(one.pair)
-      and is_heard_in_full(one.group, own, heard)
-  }
-
-  claim have_one_witness(all[group], heard)
-}
-
-spec fn is_repeated(all: Cognates, group: Size) -> Bool {
-  any other: Size { other != group and overlap(all, group, other) }
-}
-
-// Two such groups with one witness both overlap it, and so each other, since it's no mixture.
-spec fn is_direct(all: Cognates, one: Testimony) -> Bool {
-  not is_mixture(all, one.group)
-    and not is_mixture(all, one.witness)
-    and overlap(all, one.witness, one.group)
-}
-
-proof fn stays_direct(all: Cognates, group: Size, earlier: [Testimony], one: Testimony) {
-  require all.has(group) and not is_mixture(all, group)
-  require every other in earlier {
-    is_direct(all, other) and holds(all, other.group, other.pair.forms)
-  }
-
-  claim if is_from(one, group, all[group], earlier) { is_direct(all, one) }
-}
-
-// The groups that have been taken so far. `firsts` has each word pair's first position in `heard`.
-type Hearing { heard: List<Testimony> = [], firsts: Map<Forms, Size> = Map() }
-  claim every forms, at in @firsts { at < @heard.size and @heard[at].pair.forms == forms }
-  claim every one in @heard { @firsts.has(one.pair.forms) }
-  claim is_consistent(@heard)
-
-// It's one of the group's pairs. Its witness is the group, or that of a pair which the group
-// repeats.
-spec fn is_from(one: Testimony, group: Size, pairs: [WordPair], earlier: [Testimony]) -> Bool {
-  one.group == group
-    and pairs.has(one.pair)
-    and (one.witness == group or any other in earlier {
-      other.witness == one.witness and has_forms(pairs, other.pair.forms)
-    })
-}
-
-fn Hearing.hear(edit self, group: Size, pairs: [WordPair]) {
-  from pairs
-
-  proved require every one in @heard { one.group != group }
-  claim every one in old @heard { @heard.has(one) }
-  claim every one in @heard {
-    (old @heard).has(one) or is_from(one, group, pairs, old @heard)
-  }
-
-  claim every pair in pairs {
-    any one in @heard { one.pair.forms == pair.forms }
-  }
-
-  claim if every one in old @heard { not has_forms(pairs, one.pair.forms) } {
-    every pair in pairs {
-      @heard.has(Testimony { group, pair, witness: group, is_evidence: true })
-    }
-  }
-
-  claim if have_one_witness(pairs, old @heard) { is_heard_in_full(group, pairs, @heard) }
-
-  repeated = pairs.filter(pair => @firsts.has(pair.forms))
-  witness = if repeated.first() is some(pair) { @heard[@firsts[pair.forms]].witness } else { group }
-  for at, pair in pairs {
-    invariant every forms, place in @firsts {
-      place < @heard.size and @heard[place].pair.forms == forms
-    }
-
-    invariant every one in @heard { @firsts.has(one.pair.forms) }
-    invariant is_consistent(@heard)
-    invariant every one in @heard {
-      (old @heard).has(one) or one.group == group and one.witness == witness and pairs.has(one.pair)
-    }
-
-    invariant if repeated.is_empty() {
-      every done in pairs[..at] {
-        @heard.has(Testimony { group, pair: done, witness, is_evidence: true })
-      }
-    }
-
-    invariant if have_one_witness(pairs, old @heard) {
-      is_heard_in_full(group, pairs[..at], @heard)
-    }
-
-    first = @firsts.get_or_insert(pair.forms, @heard.size)
-
-    // If another witness's pair were checked here too, it would be its own support.
-    if first < @heard.size and @heard[first].witness != witness { continue }
-    @heard.push(Testimony { group, pair, witness, is_evidence: not recombines(pair, repeated) })
-  }
-}
-
-// True if the pair is repeated, or only pairs the words of repeated ones crosswise.
-fn recombines(pair: WordPair, repeated: [WordPair]) -> Bool {
-  repeated.any(other => other.forms.0 == pair.forms.0)
-    and repeated.any(other => other.forms.1 == pair.forms.1)
 }
 
 spec fn is_listed(holders: Map<Forms, List<Size>>, group: Size, forms: Forms) -> Bool {
