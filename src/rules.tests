@@ -5,6 +5,9 @@ import ./alignment { AlignedGroup }
 import ./findings
 import ./helpers { aligned }
 import ./main
+import ./report
+import ./sounds
+import ./word_list
 
 // Few sounds, so that patterns, exceptions and repeated words all turn up.
 fn random_ancestor(edit rng: random.Rng) -> List<Text> {
@@ -393,6 +396,34 @@ test "copies of any rows change no flag of the originals" (seed: u64, min_suppor
   table = helpers.table_of(ragged_groups(seed))
   expect flags(with_copies(table, seed), min_support).filter(flag => flag.0.to_int() is not none)
     == flags(table, min_support)
+}
+
+// What `check` prints for the groups that aren't copies, without the names of the examples' groups.
+fn printed_findings(table: Str, min_support: Support) -> List<Text> {
+  list = word_list.read(table, sounds.read_classes(helpers.classes))
+  groups = list.groups.map(alignment.align_group)
+  printed = report.review(findings.review(groups, min_support, 3), groups, list.inventory)
+  printed.split_text("\n\n")
+    .filter(finding => finding.cut(':').0.to_int() is not none)
+    .map(finding => {
+      finding.lines()
+        .map(line => {
+          words = line.words().list()
+          if line.starts_with("      ") { words[1..].join(" ") } else { words.join(" ") }
+        })
+        .join("\n")
+    })
+}
+
+test "nor do they change what's printed for them, but for where an example is from" (
+  seed: u64,
+  min_support: Support,
+) {
+  set_time_limit(120s)
+  table = helpers.table_of(ragged_groups(seed))
+  whole_copies = table.lines()[1..].map(line => "!!{line}\n").join("")
+  expect printed_findings(with_copies(table, seed) + whole_copies, min_support)
+    == printed_findings(table, min_support)
 }
 
 test "copies of any rows change no count, and a warning names each mixture" (seed: u64)
