@@ -82,7 +82,7 @@ pub fn testimonies(all: Cognates) -> List<Testimony> {
   firsts = first_holders(all)
   witnesses = witnesses_of(all, firsts)
   var heard = List<Testimony>()
-  for group, pairs in all {
+  for group, _ in all {
     invariant every one in heard {
       all.get(one.group) is some(own)
         and own.has(one.pair)
@@ -91,14 +91,7 @@ pub fn testimonies(all: Cognates) -> List<Testimony> {
 
     invariant every each, own in all { _rest.has(each) or is_heard(all, each, own, heard) }
 
-    witness = witnesses[group]
-    repeated = pairs.filter(pair => firsts[pair.forms] != group)
-    heard.append(pairs.map(pair => Testimony {
-      group,
-      pair,
-      witness,
-      is_evidence: not recombines(pair, repeated),
-    }))
+    heard.append(testimonies_of(all, group, witnesses[group], firsts))
   }
 
   prove every a in heard {
@@ -110,6 +103,36 @@ pub fn testimonies(all: Cognates) -> List<Testimony> {
   }
 
   heard
+}
+
+fn testimonies_of(
+  all: Cognates,
+  group: Size,
+  witness: Size,
+  firsts: Map<Forms, Size>,
+) -> List<Testimony> {
+  proved require all.has(group) and names_holders(firsts, all)
+  claim every one in result {
+    one.group == group and one.witness == witness and all[group].has(one.pair)
+  }
+
+  claim is_heard(all, group, all[group], result)
+
+  pairs = all[group][..]
+  repeated = pairs.filter(pair => firsts[pair.forms] != group)
+
+  // Findings list a group's evidence before its repeats. A whole copy may give that evidence in the
+  // group's place, so the pairs that it would give without the copy go first either way.
+  not_from_a_copy = repeated.filter(pair => all[firsts[pair.forms]] != pairs)
+  in_order = pairs.sorted_by(pair => recombines(pair, not_from_a_copy))
+  prove every pair in pairs { in_order.has(pair) }
+  prove repeated.is_empty() or is_repeated(all, group)
+  in_order.map(pair => Testimony {
+    group,
+    pair,
+    witness,
+    is_evidence: not recombines(pair, repeated),
+  })
 }
 
 spec fn is_heard(all: Cognates, group: Size, pairs: [WordPair], heard: [Testimony]) -> Bool {
