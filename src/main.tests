@@ -297,3 +297,27 @@ test "a whole copy doesn't change which of a finding's conflicts are shown" with
     expect finding.ends_with("Also irregular: A p ~ B p")
   })
 }
+
+test "the words of a comment after a class aren't its sounds" with scenarios {
+  with_tool(() => {
+    write_file("classes", "labial: p f # but not w\nvowel: a# open: as in father\n")
+    expect run_on_groups("count", ["p a|w a"]) == CommandResult {
+      stdout: """
+        A ~ B
+          a ~ a in 1 group
+            A  1  final, after [labial]
+            B  1  final, after w
+          p ~ w in 1 group
+            A  1  initial, before [vowel]
+            B  1  initial, before [vowel]
+
+
+        """,
+      stderr: "soundmatch: words:3: warning: w is in no class\n",
+    }
+
+    write_file("classes", "labial: p f\nvowel: # a e\n")
+    expect run_on_groups("align", ["p a|f a"])
+      == CommandResult { exit_code: 2, stderr: "soundmatch: classes:2: there are no sounds\n" }
+  })
+}
