@@ -47,3 +47,24 @@ test "however its lines end, each class is read by itself or the file is refused
   phones = ["p", "a"].map(text => inventory.sound(text).phone)
   expect phones.map(phone => inventory.class_label(phone)) == ["[stop]", "[vowel]"]
 }
+
+// The classes, or else the line and the reason for refusing them.
+fn outcome(text: Str) -> Text {
+  inventory = read_classes(text) catch e { return "{e.line}: {e.message}" }
+  inventory.phones.map((sound, phone) => "{sound} {inventory.class_label(phone)}").join(", ")
+}
+
+test "wherever a comment begins, the line is read as if it ended there" (remark: Text) {
+  written = " labial : p f "
+  kept = written[..each(0..=written.size)]
+  var comment = each("", " w", "a", ": w # -") + remark
+  for end in line_ends { comment = comment.replace(end, " ") }
+  expect outcome("vowel: a\n{kept}#{comment}\nnasal: n") == outcome("vowel: a\n{kept}\nnasal: n")
+}
+
+test "a bad line ending is refused inside a comment too" {
+  expect read_classes("stop: p # mine{each(line_ends[2..])}vowel: a") fails BadLine {
+    line: 1,
+    message: "a line has to end with LF or CR LF",
+  }
+}

@@ -20,6 +20,7 @@ test "columns are found by name, between commas or tabs" {
 }
 
 expect listed("group\tlanguage\tsounds\n1\tA\t\"p a") == ["1/A/\"p.a/[2]"]
+expect listed("{header}#1,A#,p # a#") == ["#1/A#/p.#.a#/[2]"]
 expect listed(header).is_empty()
 
 test "a repeated row is one entry, but a second word in a language is its own" {
