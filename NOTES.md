@@ -1,8 +1,7 @@
 # Notes
 
 ## Open questions about the spec
-- **May a comment follow a class on its line?** Taken as no, so `#` and the words after it are sounds
-  of that class. The alternative is that `#` can't be a sound.
+None.
 
 ## Rules that must always hold
 1. Taking the gaps out of an alignment gives back exactly the sounds that I typed.
@@ -27,7 +26,9 @@
   Alignments show a word as its first row spelled it.
 - A row with an empty group, language or word, a control character in one, or `-` as a sound stops
   the run. Blank rows are skipped.
-- Lines end with LF or CR LF. A file with other endings, such as a lone CR, stops the run.
+- Lines end with LF or CR LF. A file with other endings, such as a lone CR, stops the run, even
+  if they're in a comment.
+- A class with no sounds stops the run, also if they're all in a comment.
 - A file is tab-separated if its first row has a tab, and then quotes are ordinary characters.
 - A language may have several words in a group. They aren't compared with each other.
 - Of groups that repeat a pair of words, the largest one's alignment is the evidence. All are checked.

@@ -19,14 +19,14 @@ pub type Inventory {
 // A mistake in one of the linguist's files.
 pub data BadLine { line: Int, message: Text }
 
-// Reads lines such as `labial: p b f v`. Blank lines and those that start with # are skipped.
+// Reads lines such as `labial: p b f v`. A comment runs from any # to the end of its line.
 pub fn read_classes(text: Str) -> Inventory {
   var inventory = Inventory {}
   for index, written in text.trim_prefix("\u{feff}").lines() {
     line = index + 1
     check_is_one_line(written, line)
-    content = unicode.trim(written)
-    if content.is_empty() or content.starts_with("#") { continue }
+    content = unicode.trim(written.cut('#').0)
+    if content.is_empty() { continue }
     (name, some(members)) = content.cut(':')
       else fail BadLine { line, message: "expected a class, as in \"labial: p b f v\"" }
     inventory.add_class(read_name(name, "class name", line), read_spellings(members, line), line)
