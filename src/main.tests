@@ -321,3 +321,28 @@ test "the words of a comment after a class aren't its sounds" with scenarios {
       == CommandResult { exit_code: 2, stderr: "soundmatch: classes:2: there are no sounds\n" }
   })
 }
+
+// This many different words, between slashes.
+fn pile(size: Size) -> Text {
+  List.filled_by(size, at => "{"pfnst".char_list()[at % 5]}{" a".repeat(1 + at / 5)}").join("/")
+}
+
+test "check and count refuse a group with 21 words of a language, and align takes it"
+    with scenarios {
+  groups: List<Text> = ["p a|f a", "p a|{pile(21)}"]
+  with_tool(() => {
+    expect run_on_groups(each("check", "count"), groups) == CommandResult {
+      exit_code: 2,
+      stderr: "soundmatch: words:4: group 1 has 21 different words of B, and the limit is 20; leave unassigned words out\n",
+    }
+
+    expect run_on_groups("align", groups).exit_code == 0
+  })
+}
+
+test "20 words are taken, and a repeated one counts once" with scenarios {
+  with_tool(() => {
+    expect run_on_groups("check", ["p a|{pile(20)}/p a"]).stdout
+      .starts_with("0 findings in 1 group.")
+  })
+}
