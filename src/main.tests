@@ -1,4 +1,5 @@
 // These tests run the real main on a simulated machine.
+import random
 import server/scenarios { CommandResult, run_command, write_file }
 import ./helpers { classes }
 
@@ -344,5 +345,38 @@ test "20 words are taken, and a repeated one counts once" with scenarios {
   with_tool(() => {
     expect run_on_groups("check", ["p a|{pile(20)}/p a"]).stdout
       .starts_with("0 findings in 1 group.")
+  })
+}
+
+test "a list is refused just if it has a pile, and the first is named" (seed: u64) with scenarios {
+  set_time_limit(120s)
+  var rng = random.new(seed), sizes = Map<(Text, Text), Size>(), rows = List<Text>()
+  for group in ["x", "y", "z"] {
+    for language in ["A", "B", "C"] {
+      size = Size([0, 1, 1, 1, 1, 1, 2, 20, 21, 30][rng.below(10)])
+      sizes[(group, language)] = size
+      for word in pile(size).split('/').filter(word => not word.is_empty()) {
+        rows.grow_by(1 + rng.below(2), "{group},{language},{word}")
+      }
+    }
+  }
+
+  rng.shuffle(edit rows)
+  var piles = List<(Int, Text, Text, Size)>()
+  for (group, language), size in sizes {
+    first_row = rows.find_where(row => row.starts_with(group)) else continue
+    if size > 20 { piles.push((first_row + 2, language, group, size)) }
+  }
+
+  with_tool(() => {
+    result = run_on(["check", "count"][rng.below(2)], rows.join("\n"))
+    if piles.min() is some((line, language, group, size)) {
+      expect result.exit_code == 2 and result.stdout == ""
+      expect result.stderr.starts_with(
+        "soundmatch: words:{line}: group {group} has {size} different words of {language},"
+      )
+    } else {
+      expect result.exit_code <= 1 and result.stdout != ""
+    }
   })
 }
