@@ -31,6 +31,8 @@ None.
 - A class with no sounds stops the run, also if they're all in a comment.
 - A file is tab-separated if its first row has a tab, and then quotes are ordinary characters.
 - A language may have several words in a group. They aren't compared with each other.
+- If several groups have more than 20 different words of a language, the refusal names the first in
+  the file, at its first line, and its first such language by name.
 - Of groups that repeat a pair of words, the largest one's alignment is the evidence. All are checked.
 - The words of pairs that a group repeats from groups that go before it are no evidence when paired
   crosswise, there or in a later group, but those pairs are checked. Larger groups go first, and then

@@ -50,10 +50,15 @@ fn load(words: cli.File, classes: cli.File) -> WordList {
   list
 }
 
+fn load_to_compare(words: cli.File, classes: cli.File) -> WordList {
+  list = load(words, classes)
+  list.check_has_no_pile() catch BadLine(e) { fail trouble_at(words, e) }
+  list
+}
+
 fn warn_of_mixtures(words: cli.File, lexicon: matches.Lexicon) {
   for mixture in lexicon.mixtures() {
-    entries = lexicon.groups[mixture.group].entries
-    line = entries.map(entry => entry.lines[0]).min() else panic("a group has entries")
+    line = word_list.first_line(lexicon.groups[mixture.group].entries)
     warn(words, line, report.mixture(mixture, lexicon.groups))
   }
 }
@@ -71,7 +76,7 @@ fn print(text: Str) {
 fn run(command: Command) -> u8 {
   match command {
     :check(words, classes, check) => {
-      list = load(words, classes)
+      list = load_to_compare(words, classes)
       groups = list.groups.map(alignment.align_group)
       warn_of_mixtures(words, matches.Lexicon.new(groups))
       found = findings.review(groups, check.min_support, check.examples)
@@ -83,7 +88,7 @@ fn run(command: Command) -> u8 {
       0
     }
     :count(words, classes) => {
-      list = load(words, classes)
+      list = load_to_compare(words, classes)
       groups = list.groups.map(alignment.align_group)
       lexicon = matches.Lexicon.new(groups)
       warn_of_mixtures(words, lexicon)

@@ -100,3 +100,32 @@ pub fn WordList.unclassified(self) -> List<(Int, Text)> {
 
   first_lines.map((label, line) => (line, copy label)).sorted()
 }
+
+// The most different words that one language may have in a group that's to be compared.
+const max_words_per_language = 20
+
+// Each of a group's words is paired with all those of the other languages, so a pile of unassigned
+// ones takes very long, and its chance matches hide real findings.
+pub fn WordList.check_has_no_pile(self) {
+  claim fails == any group in @groups {
+    any entry in group.entries {
+      group.entries.count(other => other.language == entry.language) > 20
+    }
+  }
+
+  for group in @groups {
+    for entry in group.entries {
+      words = group.entries.count(other => other.language == entry.language)
+      if words > max_words_per_language {
+        message = "group {group.name} has {words} different words of {entry.language},"
+          + " and the limit is {max_words_per_language}; leave unassigned words out"
+        fail BadLine { line: first_line(group.entries), message }
+      }
+    }
+  }
+}
+
+// The line of a group's first row.
+pub fn first_line(entries: [Entry]) -> Int {
+  entries.map(entry => entry.lines[0]).min() else panic("a group has entries")
+}

@@ -46,11 +46,11 @@ with open("classes", "w", encoding="utf-8") as file:
     file.writelines(f"{name}: {' '.join(members)}\n" for name, members in CLASSES.items())
 
 
-def run(command, exit_code):
+def run(command, exit_code, error=""):
     done = subprocess.run(
         [os.environ["PROGRAM"], command, "words", "classes"], capture_output=True, encoding="utf-8"
     )
-    assert (done.returncode, done.stderr) == (exit_code, ""), (done.returncode, done.stderr)
+    assert (done.returncode, done.stderr) == (exit_code, error), (done.returncode, done.stderr)
     return done.stdout
 
 
@@ -64,3 +64,27 @@ for cells, line in printed:
     assert [cell for cell in cells.split() if cell != "-"] == rows[int(line) - 1].split()[2:], line
 
 assert len(re.findall(r"^L\d+ ~ L\d+$", run("count", 0), re.MULTILINE)) == 30 * 29 // 2
+
+
+def write_with_pile(size):
+    """Keeps eight of the languages, and puts a group first that has this many words of each."""
+    pile = []
+    for language in range(8):
+        words = set()
+        while len(words) < size:
+            words.add(" ".join(rng.choice(sounds) for sounds in [CONSONANTS, VOWELS] * 2))
+        pile += [f"unassigned\tL{language}\t{word}" for word in sorted(words)]
+
+    with open("words", "w", encoding="utf-8") as file:
+        file.write("\n".join(rows[:1] + pile + [row for row in rows if re.search(r"\tL[0-7]\t", row)]))
+
+
+write_with_pile(20)
+assert " in 1,001 groups." in run("check", 1)
+
+write_with_pile(5000)
+refusal = (
+    "soundmatch: words:2: group unassigned has 5000 different words of L0, and the limit is 20;"
+    " leave unassigned words out\n"
+)
+assert run("check", 2, refusal) == run("count", 2, refusal) == ""
