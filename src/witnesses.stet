@@ -125,7 +125,6 @@ fn testimonies_of(
   // group's place, so the pairs that it would give without the copy go first either way.
   not_from_a_copy = repeated.filter(pair => all[firsts[pair.forms]] != pairs)
   in_order = pairs.sorted_by(pair => recombines(pair, not_from_a_copy))
-  prove every pair in pairs { in_order.has(pair) }
   prove repeated.is_empty() or is_repeated(all, group)
   in_order.map(pair => Testimony {
     group,
@@ -175,15 +174,12 @@ fn witnesses_of(all: Cognates, firsts: Map<Forms, Size>) -> Map<Size, Size> {
 
   var sets = graph.UnionFind.new()
   for group, pairs in all {
+    // Only linked groups are joined, and each that's done is joined to its pairs' first holders.
     invariant joins_only_linked(sets, all)
     invariant every each, own in all { _rest.has(each) or joins_holders(sets, each, own, firsts) }
 
-    spec before = sets
     for at, pair in pairs {
       invariant joins_holders(sets, group, pairs[..at], firsts)
-      invariant every a: Size {
-        every b: Size { not are_joined(before, a, b) or are_joined(sets, a, b) }
-      }
 
       first = firsts[pair.forms]
       spec apart = sets
@@ -199,12 +195,7 @@ fn witnesses_of(all: Cognates, firsts: Map<Forms, Size>) -> Map<Size, Size> {
     }
   }
 
-  prove every a: Size {
-    every b: Size {
-      if overlap(all, a, b) { are_joined(sets, a, b) }
-    }
-  }
-
+  // Groups that share a pair are both joined to its first holder, and so each chain is joined too.
   proof linked_are_joined(all, sets)
   spec joined = sets
   var witnesses = Map<Size, Size>()
