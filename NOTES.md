@@ -8,12 +8,15 @@ None.
 2. No group is support or a regular example for itself, or for one that it's linked to.
 3. Entering a word twice adds no support. Copying some or all of one group's rows into a new group,
    any number of times, changes no count and no finding of the original groups, though examples may
-   be cited from a copy.
+   be cited from a copy. That holds with `--known` too.
 4. A correspondence that's well attested in a context is never flagged in that context.
-5. Every flag comes with real, regular examples that it conflicts with, and a lone exception to a
-   regular pattern is flagged.
+5. Every flag comes with real, regular examples that it conflicts with, and a lone match that breaks
+   a regular pattern is flagged, unless a law covers it.
 6. The order of my rows doesn't change what's flagged.
 7. Groups that aren't linked always count separately.
+8. A match that a law covers is never flagged, and a law changes the verdict on no other match.
+9. A word that I've named as an exception is never blamed or evidence, however often it's entered.
+10. Reordering or repeating the lines of the known file changes nothing on standard output.
 
 ## Other rules
 - Support in a match's own context always clears it. Support in a wider setting, such as "before a
@@ -44,3 +47,10 @@ None.
 - It suggests a borrowing if an irregular match has the same sound on both sides, or if the word is
   irregular in several places. Otherwise it suggests a typing error.
 - It shows a column's three strongest conflicts in full, and only names the rest.
+- In a law, `~` has space on both sides, and a setting has space before it. Space is optional around
+  a setting's commas and semicolons, inside its parentheses and around an exception's colon.
+- In a condition, what begins with `[` has to be a class, or else a sound that the other files have.
+- A setting's parts that have no language may hold in different words.
+- A law that only covers repeated word pairs, or matches that other laws cover too, gets no warning.
+  One that would only cover an exception's matches does.
+- Each line of the known file gets its own warning, even if it's a repeat. They come in line order.
