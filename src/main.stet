@@ -1,10 +1,11 @@
-// Reads the command line and the two files, and prints what the other modules make of them.
+// Reads the command line and the files, and prints what the other modules make of them.
 import cli
 import io
 import system
 import ./alignment
 import ./evidence { ExampleCount, MinSupport }
 import ./findings
+import ./known { Known }
 import ./matches
 import ./report
 import ./sounds { BadLine }
@@ -13,20 +14,27 @@ import ./word_list { WordList }
 // Finds words that break the regular sound correspondences between related languages.
 // WORDS is a CSV or tab-separated table with the columns group, language and sounds.
 // CLASSES has a line such as "labial: p b f v" for each class of similar sounds.
+// The file for --known has lines such as "exception Maori: w a k a".
 data Options { command: Command }
 
 type Command =
   | check(words: cli.File, classes: cli.File, Check)  // list the entries that break a pattern
   | align(words: cli.File, classes: cli.File)         // print each group's alignment
-  | count(words: cli.File, classes: cli.File)         // count each correspondence, by context
+  | count(words: cli.File, classes: cli.File, Count)  // count each correspondence, by context
 
 data Check {
   min_support: MinSupport = 2,  // how many other groups make a match well attested
   examples: ExampleCount = 3,   // how many regular examples to show for each conflict
+  known: cli.File?,             // the sound laws and exceptions that are already settled
+}
+
+data Count {
+  known: cli.File?,  // the sound laws and exceptions that are already settled
 }
 
 Options is cli.Cli { command as "COMMAND" }
 Check is cli.Cli
+Count is cli.Cli
 
 // A run can't go on. This holds the message for the user.
 data Trouble { message: Text }
@@ -50,10 +58,18 @@ fn load(words: cli.File, classes: cli.File) -> WordList {
   list
 }
 
-fn load_to_compare(words: cli.File, classes: cli.File) -> WordList {
-  list = load(words, classes)
+fn load_to_compare(words: cli.File, classes: cli.File, known_file: cli.File?) -> (WordList, Known) {
+  var list = load(words, classes)
   list.check_has_no_pile() catch BadLine(e) { fail trouble_at(words, e) }
-  list
+  file = known_file else return (list, Known {})
+  settled = known.read(read_text(file), list) catch BadLine(e) { fail trouble_at(file, e) }
+  list.mark_exceptions(Set.of(settled.exceptions.map(exception => exception.word)))
+  (list, settled)
+}
+
+fn warn_of_idle_lines(known_file: cli.File?, settled: Known, list: WordList) {
+  file = known_file else return
+  for (line, message) in settled.idle_lines(list) { warn(file, line, message) }
 }
 
 fn warn_of_mixtures(words: cli.File, lexicon: matches.Lexicon) {
@@ -76,10 +92,11 @@ fn print(text: Str) {
 fn run(command: Command) -> u8 {
   match command {
     :check(words, classes, check) => {
-      list = load_to_compare(words, classes)
+      (list, settled) = load_to_compare(words, classes, check.known)
       groups = list.groups.map(alignment.align_group)
       warn_of_mixtures(words, matches.Lexicon.new(groups))
       found = findings.review(groups, check.min_support, check.examples)
+      warn_of_idle_lines(check.known, settled, list)
       print(report.review(found, groups, list.inventory))
       if found.findings.is_empty() { 0 } else { 1 }
     }
@@ -87,8 +104,8 @@ fn run(command: Command) -> u8 {
       print(report.alignments(load(words, classes).groups.map(alignment.align_group)))
       0
     }
-    :count(words, classes) => {
-      list = load_to_compare(words, classes)
+    :count(words, classes, count) => {
+      (list, settled) = load_to_compare(words, classes, count.known)
       groups = list.groups.map(alignment.align_group)
       lexicon = matches.Lexicon.new(groups)
       warn_of_mixtures(words, lexicon)
@@ -96,6 +113,7 @@ fn run(command: Command) -> u8 {
         print(report.counts(lexicon.compare(languages), list.inventory))
       }
 
+      warn_of_idle_lines(count.known, settled, list)
       0
     }
   }

@@ -37,6 +37,7 @@ pub type Comparison {
 pub type Lexicon {
   pub readonly groups: [AlignedGroup],
   // For each language, the groups that it's in, by precedence, with its entries in each.
+  // Exceptions are left out.
   entries: Map<Text, Map<Size, List<Size>>>,
 }
 
@@ -44,6 +45,7 @@ pub fn Lexicon.new(groups: [AlignedGroup]) -> Lexicon {
   var entries = Map<Text, Map<Size, List<Size>>>()
   for group in by_precedence(groups) {
     for at, entry in groups[group].entries {
+      if entry.is_exception { continue }
       entries.get_or_insert(entry.language, Map()).get_or_insert(group, []).push(at)
     }
   }
@@ -61,12 +63,13 @@ fn by_precedence(groups: [AlignedGroup]) -> List<Size> {
   List.filled_by(groups.size, at => Size(at)).sorted_by(at => keys[at])
 }
 
-// Each two languages that share a group, in order of their names.
+// Each two languages that have a word pair, in order of their names.
 pub fn Lexicon.language_pairs(self) -> List<Languages> {
   var found = Set<(Str, Str)>()
   for group in @groups {
     for first in group.entries {
       for second in group.entries {
+        if first.is_exception or second.is_exception { continue }
         if first.language < second.language { found.add((first.language[..], second.language[..])) }
       }
     }

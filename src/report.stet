@@ -24,7 +24,8 @@ fn alignment_table(group: AlignedGroup, suspects: [Size], columns: [Size]) -> Te
       cells.push(if columns.has(column) and not suspects.has(at) { " {text}" } else { text })
     }
 
-    cells.push(" {line_numbers(entry)}")
+    remark = if entry.is_exception { " exception" } else { "" }
+    cells.push(" {line_numbers(entry)}{remark}")
     table.push(cells)
   }
 

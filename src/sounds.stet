@@ -19,18 +19,25 @@ pub type Inventory {
 // A mistake in one of the linguist's files.
 pub data BadLine { line: Int, message: Text }
 
-// Reads lines such as `labial: p b f v`. A comment runs from any # to the end of its line.
-pub fn read_classes(text: Str) -> Inventory {
-  var inventory = Inventory {}
+// Passes on each line that isn't blank, with its number. A comment runs from any # to the end of
+// its line, and is left out.
+pub fn for_each_line(text: Str, handle: fn(Str, Int) fails BadLine) {
   for index, written in text.trim_prefix("\u{feff}").lines() {
     line = index + 1
     check_is_one_line(written, line)
     content = unicode.trim(written.cut('#').0)
-    if content.is_empty() { continue }
+    if not content.is_empty() { handle(content, line) }
+  }
+}
+
+// Reads lines such as `labial: p b f v`.
+pub fn read_classes(text: Str) -> Inventory {
+  var inventory = Inventory {}
+  for_each_line(text, (content, line) => {
     (name, some(members)) = content.cut(':')
       else fail BadLine { line, message: "expected a class, as in \"labial: p b f v\"" }
     inventory.add_class(read_name(name, "class name", line), read_spellings(members, line), line)
-  }
+  })
 
   inventory
 }

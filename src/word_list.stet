@@ -9,7 +9,15 @@ pub data Entry {
   sounds: List<Sound>,
   form: Text,  // The sounds in a standard spelling, which is the same for duplicates.
   lines: List<Int>,
+  is_exception: Bool = false,  // It's aligned with its group, but forms no word pairs.
 }
+
+// A language and a form, in whichever groups they turn up.
+pub type Word = (Text, Text)
+
+pub fn Entry.word(self) -> Word { (@language, @form) }
+
+pub fn form_of(spellings: [Str]) -> Text { spellings.map(unicode.nfc).join(" ") }
 
 // The entries are sorted by language and form, so that nothing depends on the order of the rows.
 pub data Group { name: Text, entries: List<Entry> }
@@ -37,8 +45,9 @@ pub fn read(text: Str, take inventory: Inventory) -> WordList {
 
     name = sounds.read_name(row.cells[group_at], "group", line)
     language = sounds.read_name(row.cells[language_at], "language", line)
-    word = sounds.read_spellings(row.cells[sounds_at], line).map(each => inventory.sound(each))
-    form = word.map(sound => unicode.nfc(sound.spelling)).join(" ")
+    spellings = sounds.read_spellings(row.cells[sounds_at], line)
+    word = spellings.map(each => inventory.sound(each))
+    form = form_of(spellings)
     entry = Entry { language, sounds: word, form, lines: [] }
     groups.get_or_insert(name, Map()).get_or_insert((language, form), entry).lines.push(line)
   }
@@ -99,6 +108,16 @@ pub fn WordList.unclassified(self) -> List<(Int, Text)> {
   }
 
   first_lines.map((label, line) => (line, copy label)).sorted()
+}
+
+pub fn WordList.words(self) -> Set<Word> {
+  Set.of(@groups.flat_map(group => group.entries.map(entry => entry.word())))
+}
+
+pub fn WordList.mark_exceptions(edit self, words: Set<Word>) {
+  for edit group in @groups {
+    for edit entry in group.entries { entry.is_exception = words.has(entry.word()) }
+  }
 }
 
 // The most different words that one language may have in a group that's to be compared.

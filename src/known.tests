@@ -1,0 +1,131 @@
+// These tests run the real main with --known.
+import server/scenarios { CommandResult, run_command, write_file }
+import ./helpers
+import ./main
+
+fn with_tool(scene: fn()) {
+  classes = "labial: p f b\ndental: t s\nfront: e i\nback: a o u\n"
+  scenarios.run(main.main, autostart: false, files: [("classes", classes)], scene)
+}
+
+fn run_knowing(command: Str, rows: Str, settled: Str) -> CommandResult {
+  write_file("words", "group,language,sounds\n{rows}")
+  write_file("known", settled)
+  run_command("{command} words classes --known known")
+}
+
+const regular_in_two = "one,A,p a\none,B,f a\ntwo,A,p e\ntwo,B,f e\nthree,A,p i\nthree,B,f i\n"
+
+const regular_in_three: Text = "one,A,p a\none,B,p a\none,C,f a\ntwo,A,p e\ntwo,B,p e\ntwo,C,f e\n"
+  + "three,A,p i\nthree,B,p i\nthree,C,f i\n"
+
+test "an exception is neither blamed nor support, in any group that has it" with scenarios {
+  rows = regular_in_two
+    + "loan1,A,p o\nloan1,B,p o\nloan2,A,p u\nloan2,B,p u\n"
+    + "loan3,A,p o t\nloan3,B,p o t\ncopy,A,p o\ncopy,B,p o\n"
+  settled = "exception B: p o\n"
+  with_tool(() => {
+    expect run_knowing("check --examples 1", rows, settled) == CommandResult {
+      exit_code: 1,
+      stdout: """
+        loan2: possible borrowing in A (line 10) or B (line 11)
+          A  [p]  u   (line 10)
+          B  [p]  u   (line 11)
+          A p ~ B p (A initial)
+            is in 1 other group, against 3 with p ~ f:
+              one  [p] a  ~  [f] a
+
+        loan3: possible borrowing in A (line 12) or B (line 13)
+          A  [p]  o  t   (line 12)
+          B  [p]  o  t   (line 13)
+          A p ~ B p (A initial)
+            is in 1 other group, against 3 with p ~ f:
+              one  [p] a  ~  [f] a
+
+        2 findings in 7 groups. Sound matches: 3 well attested, 2 irregular, 6 with too little evidence to judge.
+
+        """,
+    }
+  })
+}
+
+test "an exception's row is marked, and the rest of its group is checked" with scenarios {
+  rows = regular_in_three + "odd,A,p o\nodd,B,b o\nodd,C,p o\n"
+  settled = "exception C: p o\nexception C: p u\n"
+  with_tool(() => {
+    expect run_knowing("check --examples 1", rows, settled) == CommandResult {
+      exit_code: 1,
+      stdout: """
+        odd: possible typing error in A (line 11) or B (line 12)
+          A  [p]  o   (line 11)
+          B  [b]  o   (line 12)
+          C   p   o   (line 13) exception
+          A p ~ B b (A initial)
+            is in 0 other groups, against 3 with p ~ p:
+              one  [p] a  ~  [p] a
+
+        1 finding in 4 groups. Sound matches: 9 well attested, 1 irregular, 10 with too little evidence to judge.
+
+        """,
+      stderr: "soundmatch: known:2: warning: this exception names no word\n",
+    }
+  })
+}
+
+test "an exception links no groups, and makes no mixture" with scenarios {
+  rows = "1,A,p a\n1,B,f a\n2,A,p a\n2,B,f e\n2,B,f i\nboth,A,p a\nboth,B,f a\nboth,B,f e\n"
+  with_tool(() => {
+    linked = run_knowing("count", rows, "")
+    expect linked.stdout.contains("p ~ f in 1 group") and linked.stderr.contains("miscounted")
+    apart = run_knowing("count", rows, "exception B: f e")
+    expect apart.stdout.contains("p ~ f in 2 groups") and apart.stderr == ""
+  })
+}
+
+test "an exception counts toward the limit of 20" with scenarios {
+  rows = List.filled_by(21, size => "1,A,p{" a".repeat(size)}\n").join("")
+  with_tool(() => {
+    result = run_knowing(each("check", "count"), rows, "exception A: p a")
+    expect result.exit_code == 2 and result.stderr.contains("21 different words of A")
+  })
+}
+
+test "an exception is found whatever its colons, spaces, accents and comments" with scenarios {
+  rows = "1,A,p\n1,A: Caf\u{e9} (old),a: e\u{301}\n"
+  settled = each(
+    "exception A: Cafe\u{301} (old): a: \u{e9}",
+    "\u{feff}# loans\r\n\r\n exception\tA: Caf\u{e9} (old) :a:\u{a0} e\u{301}# from: B\r\n",
+  )
+
+  with_tool(() => {
+    write_file("classes", "all: p a: \u{e9}")
+    expect run_knowing("count", rows, settled) == CommandResult {}
+  })
+}
+
+test "align doesn't take --known, and the others need a file that they can read" with scenarios {
+  with_tool(() => {
+    aligned = run_knowing("align", regular_in_two, "")
+    expect aligned.exit_code == 2 and aligned.stdout == ""
+    expect run_command("{each("check", "count")} words classes --known x")
+      == CommandResult { exit_code: 2, stderr: "soundmatch: x: no such file or folder\n" }
+  })
+}
+
+// Why a file is refused, for a list in the languages A, B and C.
+fn refusal(text: Str) -> Text {
+  list = helpers.list_of(["p a|f a|b a"])
+  _ = read(text, list) catch e { return "{e.line}: {e.message}" }
+  "none"
+}
+
+test refusal {
+  "exception A: q"          => "none"
+  "exceptions A: p"         => "1: expected a line that begins with \"exception\""
+  "exception A p"           => "1: expected a language and a word, as in \"exception Maori: w a k a\""
+  "exception : p"           => "1: the language is missing"
+  "\nexception a: p\nx\ry"  => "2: the language a isn't in the word list"
+  "exception A: # p"        => "1: there are no sounds"
+  "exception A: p -"        => "1: \"-\" marks a gap, and can't be a sound"
+  "# loans\rexception A: p" => "1: a line has to end with LF or CR LF"
+}
