@@ -2,6 +2,7 @@
 import ./alignment { AlignedGroup }
 import ./culprits { culprits_of }
 import ./evidence { Conflict, ExampleCount, MinSupport, Ruling, cite_other_groups }
+import ./laws { Law, LawsBetween, lines_used }
 import ./matches { Comparison, Languages, Lexicon, Match }
 import ./word_list { Entry }
 
@@ -41,16 +42,24 @@ spec fn times_reported(findings: [Finding], clash: Clash) -> Int {
 }
 
 // The findings with the most clashes come first.
-pub data Review { findings: List<Finding>, attested: Int, undecided: Int, irregular: Int }
+pub data Review {
+  findings: List<Finding>,
+  attested: Int,
+  explained: Int,
+  undecided: Int,
+  irregular: Int,
+  used_laws: Set<Int>,  // The lines of those that cover a match.
+}
 
 pub fn review(
   groups: [AlignedGroup],
   min_support: MinSupport,
   max_examples: ExampleCount,
+  stated: [Law] = [],
 ) -> Review {
   spec judged = Lexicon.new(groups)
     .language_pairs()
-    .map(languages => verdicts_between(groups, languages, min_support, max_examples))
+    .map(languages => verdicts_between(groups, languages, min_support, max_examples, stated))
   claim every verdicts in judged { verdicts is not none }
 
   // The findings hold each clash between any two languages once, and nothing else.
@@ -60,10 +69,12 @@ pub fn review(
   }
 
   claim result.attested == judged.sum(verdicts => verdicts?.attested else 0)
+  claim result.explained == judged.sum(verdicts => verdicts?.explained else 0)
   claim result.undecided == judged.sum(verdicts => verdicts?.undecided else 0)
   claim result.irregular == judged.sum(verdicts => verdicts?.clashes.size else 0)
 
-  var by_group = List.filled(groups.size, List<Clash>()), attested = 0, undecided = 0, irregular = 0
+  var by_group = List.filled(groups.size, List<Clash>()), used_laws = Set<Int>()
+  var attested = 0, explained = 0, undecided = 0, irregular = 0
   lexicon = Lexicon.new(groups)
   for at, languages in lexicon.language_pairs() {
     invariant every done in judged[..at] { done is not none }
@@ -74,21 +85,26 @@ pub fn review(
     }
 
     invariant attested == judged[..at].sum(done => done?.attested else 0)
+    invariant explained == judged[..at].sum(done => done?.explained else 0)
     invariant undecided == judged[..at].sum(done => done?.undecided else 0)
     invariant irregular == judged[..at].sum(done => done?.clashes.size else 0)
 
-    verdicts = judge_all(lexicon.compare(languages), min_support, max_examples)
+    comparison = lexicon.compare(languages)
+    used_laws.add_all(lines_used(stated, comparison))
+    verdicts = judge_all(comparison, min_support, max_examples, stated)
     attested += verdicts.attested
+    explained += verdicts.explained
     undecided += verdicts.undecided
     irregular += verdicts.clashes.size
     file_by_group(edit by_group, verdicts.clashes)
   }
 
-  Review { findings: blame_all(groups, by_group), attested, undecided, irregular }
+  findings = blame_all(groups, by_group)
+  Review { findings, attested, explained, undecided, irregular, used_laws }
 }
 
 // What became of the matches between two languages.
-data Verdicts { clashes: List<Clash>, attested: Int, undecided: Int }
+data Verdicts { clashes: List<Clash>, attested: Int, explained: Int, undecided: Int }
 
 // This is for claims, which read a call that panics as none.
 fn verdicts_between(
@@ -96,14 +112,16 @@ fn verdicts_between(
   languages: Languages,
   min_support: MinSupport,
   max_examples: ExampleCount,
+  stated: [Law],
 ) -> Verdicts? {
-  judge_all(Lexicon.new(groups).compare(languages), min_support, max_examples)
+  judge_all(Lexicon.new(groups).compare(languages), min_support, max_examples, stated)
 }
 
 fn judge_all(
   comparison: Comparison,
   min_support: MinSupport,
   max_examples: ExampleCount,
+  stated: [Law],
 ) -> Verdicts {
   claim result.sum_up(evidence.judge(comparison, min_support), max_examples)
 
@@ -114,7 +132,9 @@ fn judge_all(
     }
   }
 
-  Verdicts.new(evidence.judge(comparison, min_support), max_examples)
+  // The evidence is weighed without the laws, so that they change no support and no example.
+  between = LawsBetween.new(stated, comparison.languages)
+  Verdicts.new(evidence.judge(comparison, min_support), max_examples, between)
 }
 
 spec fn Verdicts.sum_up(self, rulings: [Ruling], max_examples: ExampleCount) -> Bool {
@@ -133,19 +153,20 @@ spec fn Clash.is_from(self, ruling: Ruling, max_examples: ExampleCount) -> Bool 
     and @conflicts == conflicts.map(conflict => conflict.with_examples(max_examples))
 }
 
-fn Verdicts.new(rulings: [Ruling], max_examples: ExampleCount) -> Verdicts {
+fn Verdicts.new(rulings: [Ruling], max_examples: ExampleCount, between: LawsBetween) -> Verdicts {
   proved require every ruling in rulings {
     if ruling.verdict is :irregular(conflicts) { cite_other_groups(conflicts, ruling.subject) }
   }
 
   claim result.sum_up(rulings, max_examples)
 
-  var verdicts = Verdicts { clashes: [], attested: 0, undecided: 0 }
+  var verdicts = Verdicts { clashes: [], attested: 0, explained: 0, undecided: 0 }
   for at, ruling in rulings {
     invariant verdicts.sum_up(rulings[..at], max_examples)
 
     match ruling.verdict {
       :attested => verdicts.attested += 1
+      _ if between.cover(ruling.subject) => verdicts.explained += 1
       :undecided => verdicts.undecided += 1
       :irregular(conflicts) =>
         verdicts.clashes.push(Clash.new(ruling.subject, conflicts, max_examples))

@@ -42,7 +42,7 @@ test "an exception is neither blamed nor support, in any group that has it" with
             is in 1 other group, against 3 with p ~ f:
               one  [p] a  ~  [f] a
 
-        2 findings in 7 groups. Sound matches: 3 well attested, 2 irregular, 6 with too little evidence to judge.
+        2 findings in 7 groups. Sound matches: 3 well attested, 0 explained by laws, 2 irregular, 6 with too little evidence to judge.
 
         """,
     }
@@ -64,7 +64,7 @@ test "an exception's row is marked, and the rest of its group is checked" with s
             is in 0 other groups, against 3 with p ~ p:
               one  [p] a  ~  [p] a
 
-        1 finding in 4 groups. Sound matches: 9 well attested, 1 irregular, 10 with too little evidence to judge.
+        1 finding in 4 groups. Sound matches: 9 well attested, 0 explained by laws, 1 irregular, 10 with too little evidence to judge.
 
         """,
       stderr: "soundmatch: known:2: warning: this exception names no word\n",
@@ -112,6 +112,102 @@ test "align doesn't take --known, and the others need a file that they can read"
   })
 }
 
+test "a law explains a match only between its own languages" with scenarios {
+  rows = regular_in_three + "rare,A,p o\nrare,B,p o\nrare,C,b o\n"
+  settled = "law A p ~ C b\n"
+  with_tool(() => {
+    expect run_knowing("check --examples 1", rows, settled) == CommandResult {
+      exit_code: 1,
+      stdout: """
+        rare: possible typing error in B (line 12) or C (line 13)
+          A   p   o   (line 11)
+          B  [p]  o   (line 12)
+          C  [b]  o   (line 13)
+          B p ~ C b (B initial)
+            is in 0 other groups, against 3 with p ~ f:
+              one  [p] a  ~  [f] a
+
+        1 finding in 4 groups. Sound matches: 10 well attested, 1 explained by laws, 1 irregular, 12 with too little evidence to judge.
+
+        """,
+    }
+  })
+}
+
+test "count ignores laws, and leaves out two languages that have no pair left" with scenarios {
+  rows = "one,A,p a\none,B,f a\none,B,b a\ntwo,A,p a\ntwo,B,p a\ntwo,B,b a\ntwo,C,t a\n"
+  settled = "law A p ~ B f\nexception B: b a\nexception C: t a\n"
+  with_tool(() => {
+    expect run_knowing("count", rows, settled) == CommandResult {
+      stdout: """
+        A ~ B
+          a ~ a in 2 groups
+            A  2  final, after [labial]
+            B  2  final, after [labial]
+          p ~ f in 1 group
+            A  1  initial, before [back]
+            B  1  initial, before [back]
+          p ~ p in 1 group
+            A  1  initial, before [back]
+            B  1  initial, before [back]
+
+
+        """,
+    }
+  })
+}
+
+test "the first bad line is reported, and nothing is printed" with scenarios {
+  rows = regular_in_three + "rare,A,p o\nrare,B,p o\nrare,C,b o\n"
+  settled = "law A p ~ C b\n# next\nexception D: p o\nlaw A p\n"
+  with_tool(() => {
+    expect run_knowing("check --examples 1", rows, settled) == CommandResult {
+      exit_code: 2,
+      stderr: "soundmatch: known:3: the language D isn't in the word list\n",
+    }
+  })
+}
+
+test "both commands warn of each line that has no effect, in order" with scenarios {
+  rows = regular_in_two + "loan,A,t a\nloan,B,t a\n"
+  settled = """
+    law A p ~ B f    # All of its matches are well attested.
+    law B f ~ A p
+    exception A: q
+    law A t ~ B t    # Its only match is an exception's.
+    exception B: t a
+    law A f ~ B p
+    law A f ~ B p
+    """
+
+  with_tool(() => {
+    result = run_knowing(each("check", "count"), rows, settled)
+    expect result.exit_code == 0 and result.stdout != ""
+    expect result.stderr.lines() == [
+      "soundmatch: known:3: warning: this exception names no word",
+      "soundmatch: known:4: warning: this law covers no match",
+      "soundmatch: known:6: warning: this law covers no match",
+      "soundmatch: known:7: warning: this law covers no match",
+    ]
+  })
+}
+
+test "a law that only covers a pair that isn't evidence gets no warning" with scenarios {
+  rows = "1,A,p\n1,B,f\n2,A,t\n2,B,s\nboth,A,p\nboth,A,t\nboth,B,f\nboth,B,s\n"
+    + ["p", "f", "b"].map(word => "1,C,{word}\n2,C,{word}\n").join("")
+  with_tool(() => {
+    expect not run_knowing("count", rows, "").stdout.contains("p ~ s")
+    expect not run_knowing(each("check", "count"), rows, "law A p ~ B s").stderr.contains("known:")
+  })
+}
+
+test "a sound that the other files lack isn't a gap, and the rest of its law holds" with scenarios {
+  with_tool(() => {
+    result = run_knowing("check", "1,A,p a\n1,B,f a\n1,C,a\n", "law A p ~ B f ~ C q")
+    expect result.stdout.contains(" 1 explained by laws,") and result.stderr == ""
+  })
+}
+
 // Why a file is refused, for a list in the languages A, B and C.
 fn refusal(text: Str) -> Text {
   list = helpers.list_of(["p a|f a|b a"])
@@ -121,11 +217,23 @@ fn refusal(text: Str) -> Text {
 
 test refusal {
   "exception A: q"          => "none"
-  "exceptions A: p"         => "1: expected a line that begins with \"exception\""
+  "exceptions A: p"         => "1: expected a line that begins with \"law\" or \"exception\""
   "exception A p"           => "1: expected a language and a word, as in \"exception Maori: w a k a\""
   "exception : p"           => "1: the language is missing"
   "\nexception a: p\nx\ry"  => "2: the language a isn't in the word list"
   "exception A: # p"        => "1: there are no sounds"
   "exception A: p -"        => "1: \"-\" marks a gap, and can't be a sound"
   "# loans\rexception A: p" => "1: a line has to end with LF or CR LF"
+  "law A - ~ B - ~ C q"     => "none"
+  "law A p"                 => "1: a law needs at least two languages"
+  "law A p ~ B f ~ A p"     => "1: the law has A twice"
+  "law A - ~ B -"           => "1: a law can't have only gaps"
+  "law A p ~ Ba f ~ C b"    => "1: the language of \"Ba f\" isn't in the word list"
+  "law A p ~ B \u{1b}"      => "1: a sound has a control character"
+}
+
+test "each language of a law needs just one sound" {
+  member = each("", "B", "f", "B f a", "B f~C b")
+  expect refusal("law {each("", "A p ~ ")}{member}")
+    == "1: expected a language of the word list and one sound, but found \"{member}\""
 }

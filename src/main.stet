@@ -6,6 +6,7 @@ import ./alignment
 import ./evidence { ExampleCount, MinSupport }
 import ./findings
 import ./known { Known }
+import ./laws
 import ./matches
 import ./report
 import ./sounds { BadLine }
@@ -14,7 +15,7 @@ import ./word_list { WordList }
 // Finds words that break the regular sound correspondences between related languages.
 // WORDS is a CSV or tab-separated table with the columns group, language and sounds.
 // CLASSES has a line such as "labial: p b f v" for each class of similar sounds.
-// The file for --known has lines such as "exception Maori: w a k a".
+// The file for --known has lines such as "law Maori h ~ Samoan s" and "exception Maori: w a k a".
 data Options { command: Command }
 
 type Command =
@@ -67,9 +68,9 @@ fn load_to_compare(words: cli.File, classes: cli.File, known_file: cli.File?) ->
   (list, settled)
 }
 
-fn warn_of_idle_lines(known_file: cli.File?, settled: Known, list: WordList) {
+fn warn_of_idle_lines(known_file: cli.File?, settled: Known, list: WordList, used_laws: Set<Int>) {
   file = known_file else return
-  for (line, message) in settled.idle_lines(list) { warn(file, line, message) }
+  for (line, message) in settled.idle_lines(list, used_laws) { warn(file, line, message) }
 }
 
 fn warn_of_mixtures(words: cli.File, lexicon: matches.Lexicon) {
@@ -95,9 +96,9 @@ fn run(command: Command) -> u8 {
       (list, settled) = load_to_compare(words, classes, check.known)
       groups = list.groups.map(alignment.align_group)
       warn_of_mixtures(words, matches.Lexicon.new(groups))
-      found = findings.review(groups, check.min_support, check.examples)
-      warn_of_idle_lines(check.known, settled, list)
-      print(report.review(found, groups, list.inventory))
+      found = findings.review(groups, check.min_support, check.examples, settled.laws)
+      warn_of_idle_lines(check.known, settled, list, found.used_laws)
+      print(report.review(found, groups, list.inventory, shows_explained: check.known is not none))
       if found.findings.is_empty() { 0 } else { 1 }
     }
     :align(words, classes) => {
@@ -109,11 +110,14 @@ fn run(command: Command) -> u8 {
       groups = list.groups.map(alignment.align_group)
       lexicon = matches.Lexicon.new(groups)
       warn_of_mixtures(words, lexicon)
+      var used_laws = Set<Int>()
       for languages in lexicon.language_pairs() {
-        print(report.counts(lexicon.compare(languages), list.inventory))
+        comparison = lexicon.compare(languages)
+        used_laws.add_all(laws.lines_used(settled.laws, comparison))
+        print(report.counts(comparison, list.inventory))
       }
 
-      warn_of_idle_lines(count.known, settled, list)
+      warn_of_idle_lines(count.known, settled, list, used_laws)
       0
     }
   }

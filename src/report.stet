@@ -90,12 +90,19 @@ pub fn mixture(found: Mixture, groups: [AlignedGroup]) -> Text {
 // With many languages, one wrong sound clashes with them all. The rest are only named.
 const clashes_shown_per_column = 3
 
-pub fn review(found: Review, groups: [AlignedGroup], inventory: Inventory) -> Text {
+pub fn review(
+  found: Review,
+  groups: [AlignedGroup],
+  inventory: Inventory,
+  shows_explained: Bool = false,
+) -> Text {
   var text = ""
   for finding in found.findings { text.add("{finding_text(finding, groups, inventory)}\n") }
   text.add("{found.findings.size.with_noun("finding", "findings")}")
   text.add(" in {groups.size.with_noun("group", "groups")}. Sound matches:")
-  text.add(" {found.attested} well attested, {found.irregular} irregular,")
+  text.add(" {found.attested} well attested,")
+  if shows_explained { text.add(" {found.explained} explained by laws,") }
+  text.add(" {found.irregular} irregular,")
   text + " {found.undecided} with too little evidence to judge.\n"
 }
 
