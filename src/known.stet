@@ -1,7 +1,7 @@
 // Reads the file of what the linguist has already settled. Names and sounds may have spaces or the
 // file's own punctuation in them, so they're found by trying those that the other files have.
 import unicode
-import ./laws { Law }
+import ./laws { Condition, Law, Neighbor, Part }
 import ./sounds { BadLine, Inventory, Phone }
 import ./word_list { Word, WordList }
 
@@ -10,9 +10,7 @@ pub data Exception { line: Int, word: Word }
 pub data Known { laws: List<Law> = [], exceptions: List<Exception> = [] }
 
 pub fn read(text: Str, list: WordList) -> Known {
-  var known = Known {}
-  languages = Set.of(list.words().map(word => word.0)).keys()
-  var reader = Reader { languages, inventory: list.inventory }
+  var known = Known {}, reader = Reader.new(list)
   sounds.for_each_line(text, (content, line) => {
     reader.line = line
     normalized = unicode.nfc(content)
@@ -41,21 +39,39 @@ pub fn Known.idle_lines(self, list: WordList, used_laws: Set<Int>) -> List<(Int,
   idle.sorted()
 }
 
+const separators = ascii_set(",;")
+const parentheses = ascii_set("()")
+
 data Reader {
   languages: List<Text>,
+  neighbors: Map<Text, Neighbor>,  // Each sound and [class], as `check` prints it.
   inventory: Inventory,  // A copy, where a sound that the other files lack gets a Phone of its own.
   line: Int = 0,
 }
 
+fn Reader.new(list: WordList) -> Reader {
+  inventory = list.inventory
+  var neighbors = Map<Text, Neighbor>()
+  for phone in inventory.all_phones() {
+    _ = neighbors.get_or_insert(inventory.label(phone), :sound(phone))
+    if inventory.is_classified(phone) {
+      neighbors[inventory.class_label(phone)] = :class(phone.class)
+    }
+  }
+
+  Reader { languages: Set.of(list.words().map(word => word.0)).keys(), neighbors, inventory }
+}
+
 fn Reader.mistake(self, message: Str) -> BadLine { BadLine { line: @line, message } }
+
+fn Reader.unknown_language(self, text: Str) -> BadLine {
+  @mistake("the language of \"{text}\" isn't in the word list")
+}
 
 // Reads "Hawaiian: m a t a n i".
 fn Reader.exception(self, text: Str) -> Exception {
-  (language, rest) = cut_name(
-    text,
-    @languages,
-    after => unicode.trim(after).starts_with(":"),
-  ) else {
+  led = cut_name(text, @languages, next => unicode.trim(next).starts_with(":"))
+  (language, rest) = led else {
     (name, some(_)) = text.cut(':')
       else fail @mistake("expected a language and a word, as in \"exception Maori: w a k a\"")
     fail @mistake("the language {sounds.read_name(name, "language", @line)} isn't in the word list")
@@ -65,7 +81,7 @@ fn Reader.exception(self, text: Str) -> Exception {
   Exception { line: @line, word: (language, form) }
 }
 
-// Reads "Samoan s ~ Tongan h ~ Maori h".
+// Reads "Samoan s ~ Tongan h ~ Maori h", and any setting after it.
 fn Reader.law(edit self, text: Str) -> Law {
   var phones = Map<Text, Phone?>(), rest = text
   loop {
@@ -79,25 +95,115 @@ fn Reader.law(edit self, text: Str) -> Law {
     rest = next
   }
 
+  setting = @setting(rest, phones.keys())
   if phones.size < 2 { fail @mistake("a law needs at least two languages") }
   if phones.all((_, phone) => phone is none) { fail @mistake("a law can't have only gaps") }
-  Law { line: @line, sounds: phones }
+  Law { line: @line, sounds: phones, setting }
 }
 
-// True if this can follow a law's language: a space, one sound, and then a ~ or the end.
+// True if this can follow a law's language: a space, one sound, and then a ~, a setting or the end.
 fn begins_with_sound(text: Str) -> Bool {
   (spelling, after) = cut_word(text)
+  is_setting = spelling.starts_with("(") and begins_with_condition(spelling.trim_chars(parentheses))
   begins_with_space(text)
     and not spelling.is_empty()
-    and (after.is_empty() or cut_word(after).0 == "~")
+    and not is_setting
+    and (after.is_empty() or after.starts_with("(") or cut_word(after).0 == "~")
 }
 
 fn Reader.bad_member(self, member: Str) -> BadLine {
   if unicode.words(member).size >= 2 and cut_name(member, @languages, begins_with_space) is none {
-    return @mistake("the language of \"{member}\" isn't in the word list")
+    return @unknown_language(member)
   }
 
   @mistake("expected a language of the word list and one sound, but found \"{member}\"")
+}
+
+// Reads "(Tongan final, after [stop]; before a)", for a law that has these languages.
+fn Reader.setting(edit self, text: Str, own: [Text]) -> List<Part> {
+  var parts = List<Part>()
+  if text.is_empty() { return parts }
+  var rest = text.trim_prefix("(").strip_suffix(")")
+    else fail @mistake("expected the line to end with its setting's )")
+  loop {
+    (language, conditions) = @cut_language(unicode.trim(rest), own)
+    var part = Part { language, conditions: [] }
+    rest = conditions
+    loop {
+      (condition, after) = @cut_condition(rest)
+      part.conditions.push(condition)
+      rest = after
+      rest = after.strip_prefix(",") else break
+    }
+
+    parts.push(part)
+    rest = rest.strip_prefix(";") else return parts
+  }
+}
+
+// Splits off the language that leads a part of a setting, if one does.
+fn Reader.cut_language(self, text: Str, own: [Text]) -> (Text?, Str) {
+  from text
+
+  led = cut_name(text, @languages, next => begins_with_space(next) and begins_with_condition(next))
+  (language, rest) = led else {
+    piece = cut_piece(text).0
+    if unicode.words(piece).find_where(begins_with_condition) is some(at) and at > 0 {
+      fail @unknown_language(piece)
+    }
+
+    return (none, text)
+  }
+
+  if not own.has(language) {
+    fail @mistake("the setting names {language}, which isn't in the law")
+  }
+
+  if own.size > 2 {
+    fail @mistake("the setting names {language}, but the law has more than two languages")
+  }
+
+  (copy language, rest)
+}
+
+fn begins_with_condition(text: Str) -> Bool {
+  cut_word(cut_piece(text).0).0 is "initial" | "final" | "medial" | "anywhere" | "after" | "before"
+}
+
+// What's left is empty, or begins with a comma or a semicolon.
+fn Reader.cut_condition(edit self, text: Str) -> (Condition, Str) {
+  from text
+
+  (piece, rest) = cut_piece(text)
+  (keyword, operand) = cut_word(text)
+  match piece {
+    "initial" => (:initial, rest)
+    "final" => (:final, rest)
+    "medial" => (:medial, rest)
+    "anywhere" => (:anywhere, rest)
+    _ if keyword is "after" | "before" => {
+      (neighbor, left) = @cut_neighbor(operand)
+      (if keyword == "after" { :after(neighbor) } else { :before(neighbor) }, left)
+    }
+    else => fail @mistake("expected a condition, but found \"{piece}\"")
+  }
+}
+
+fn Reader.cut_neighbor(edit self, text: Str) -> (Neighbor, Str) {
+  from text
+
+  if cut_name(text, @neighbors.keys(), after => cut_piece(after).0.is_empty())
+      is some((name, rest)) {
+    return (@neighbors[name], rest)
+  }
+
+  (piece, rest) = cut_piece(text)
+  if piece.starts_with("[") { fail @mistake("the class {piece} isn't in the classes file") }
+  if unicode.words(piece).size != 1 {
+    fail @mistake("expected one sound or [class], but found \"{piece}\"")
+  }
+
+  (:sound(@phone(piece)), rest)
 }
 
 // Refuses a gap, as the other files do.
@@ -114,6 +220,12 @@ fn cut_name(text: Str, names: [Text], can_follow: fn(Str) -> Bool) -> (Str, Str)
   fitting = names.filter(name => text.strip_prefix(name) is some(after) and can_follow(after))
   size = try fitting.map(name => name.size).max()
   (text[..size], unicode.trim(text[size..]))
+}
+
+// Splits just before the first comma or semicolon.
+fn cut_piece(text: Str) -> (Str, Str) {
+  size = text.cut_in(separators).0.size
+  (unicode.trim(text[..size]), text[size..])
 }
 
 // Splits off the first word, which is empty if there's none.

@@ -208,6 +208,62 @@ test "a sound that the other files lack isn't a gap, and the rest of its law hol
   })
 }
 
+test "a law explains a match only in its setting" with scenarios {
+  rows = regular_in_two + "back,A,p o\nback,B,b o\nfront,A,p e t\nfront,B,b e t\n"
+  settled = "law B b ~ A p (A initial, before [back])\nlaw A b ~ B p\n"
+  with_tool(() => {
+    expect run_knowing("check --examples 1", rows, settled) == CommandResult {
+      exit_code: 1,
+      stdout: """
+        front: possible typing error in A (line 10) or B (line 11)
+          A  [p]  e  t   (line 10)
+          B  [b]  e  t   (line 11)
+          A p ~ B b (A initial)
+            is in 1 other group, against 3 with p ~ f:
+              one  [p] a  ~  [f] a
+
+        1 finding in 5 groups. Sound matches: 3 well attested, 1 explained by laws, 1 irregular, 6 with too little evidence to judge.
+
+        """,
+      stderr: "soundmatch: known:2: warning: this law covers no match\n",
+    }
+  })
+}
+
+test "languages and sounds may have a law's own punctuation in them" with scenarios {
+  rows = (regular_in_three + "lost,A,o~ p u:\nlost,B,o~ p u:\nlost,C,o~ u:\n")
+    .replace(",A,", ",Coast (North),")
+    .replace(",B,", ",Old Coast,")
+    .replace(",C,", ",Upland,")
+  settled = """
+    # Upland drops p here
+    law Upland - ~ Coast (North) p ~ Old Coast p (medial, after [back], before u:)
+
+    law Old Coast o~ ~ Coast (North) o~ (Coast (North) initial; Old Coast before p)  # rare
+    """
+
+  with_tool(() => {
+    write_file("classes", "labial: p f b\ndental: t s\nfront: e i\nback: a o~ u:\n")
+    expect run_knowing("check --examples 1", rows, settled) == CommandResult {
+      stdout: """
+        0 findings in 4 groups. Sound matches: 10 well attested, 3 explained by laws, 0 irregular, 14 with too little evidence to judge.
+
+        """,
+    }
+  })
+}
+
+test "a setting can't name one of three languages" with scenarios {
+  rows = regular_in_three + "rare,A,p o\nrare,B,p o\nrare,C,b o\n"
+  settled = "law A p ~ C b (A initial)\nlaw A p ~ B p ~ C b (A initial)\n"
+  with_tool(() => {
+    expect run_knowing("count", rows, settled) == CommandResult {
+      exit_code: 2,
+      stderr: "soundmatch: known:2: the setting names A, but the law has more than two languages\n",
+    }
+  })
+}
+
 // Why a file is refused, for a list in the languages A, B and C.
 fn refusal(text: Str) -> Text {
   list = helpers.list_of(["p a|f a|b a"])
@@ -237,3 +293,28 @@ test "each language of a law needs just one sound" {
   expect refusal("law {each("", "A p ~ ")}{member}")
     == "1: expected a language of the word list and one sound, but found \"{member}\""
 }
+
+fn setting_refusal(setting: Str) -> Text { refusal("law A p ~ B f {setting}").trim_prefix("1: ") }
+
+test setting_refusal {
+  "( A anywhere ,after q;A final )" => "none"
+  "(initial"                        => "expected the line to end with its setting's )"
+  "(initial) ~ C b"                 => "expected the line to end with its setting's )"
+  "(A final; C initial)"            => "the setting names C, which isn't in the law"
+  "(Old A initial)"                 => "the language of \"Old A initial\" isn't in the word list"
+  "(after [Vowel])"                 => "the class [Vowel] isn't in the classes file"
+  "(after [vowel)"                  => "the class [vowel isn't in the classes file"
+  "(after -)"                       => "\"-\" marks a gap, and can't be a sound"
+  "(after)"                         => "expected one sound or [class], but found \"\""
+  "(after a before a)"              => "expected one sound or [class], but found \"a before a\""
+}
+
+test "a condition of no such form is refused, wherever it stands" {
+  bad = each("", "A", "Initial", "initial final", "initial) (final", "after[vowel]")
+  expect setting_refusal(
+    "({each("", "final, ", "A final; ")}{bad}{each("", ", final", "; final")})"
+  ) == "expected a condition, but found \"{bad}\""
+}
+
+expect setting_refusal("(A initial, B final)").ends_with("but found \"B final\"")
+expect refusal("law A p ~ B (initial)").ends_with("one sound, but found \"B (initial)\"")

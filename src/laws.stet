@@ -1,12 +1,53 @@
 // Sound laws that the linguist has stated, and the matches that they cover.
-import ./matches { Comparison, Correspondence, Languages, Match }
+import ./matches { Comparison, Correspondence, Half, Languages, Match }
 import ./sounds { Phone }
 
 // `sounds` has each language's sound, which is none for a gap.
-pub data Law { line: Int, sounds: Map<Text, Phone?> }
+pub data Law { line: Int, sounds: Map<Text, Phone?>, setting: List<Part> }
+
+// Conditions that have to hold together in one word. Without a language, either word will do.
+pub data Part { language: Text?, conditions: List<Condition> }
+
+pub type Condition = initial | final | medial | anywhere | after(Neighbor) | before(Neighbor)
+pub type Neighbor = sound(Phone) | class(Size)
+
+fn Law.is_met_by(self, one: Match, languages: Languages) -> Bool {
+  @setting.all(part => part.holds(one, languages))
+}
+
+fn Part.holds(self, one: Match, languages: Languages) -> Bool {
+  @holds_in(one.halves[0], languages.0) or @holds_in(one.halves[1], languages.1)
+}
+
+fn Part.holds_in(self, half: Half, language: Str) -> Bool {
+  if @language is some(named) and named != language { return false }
+  @conditions.all(condition => condition.holds(half))
+}
+
+fn Condition.holds(self, half: Half) -> Bool {
+  match self {
+    :initial => half.before is none
+    :final => half.after is none
+    :medial => half.before is not none and half.after is not none
+    :anywhere => true
+    :after(neighbor) => neighbor.fits(half.before)
+    :before(neighbor) => neighbor.fits(half.after)
+  }
+}
+
+fn Neighbor.fits(self, found: Phone?) -> Bool {
+  match self {
+    :sound(phone) => found == phone
+    :class(class) => found?.class == class
+  }
+}
 
 // The laws that have two given languages, indexed by the correspondence that they give them.
-pub type LawsBetween { laws: [Law], by_sounds: Map<Correspondence, List<Size>> }
+pub type LawsBetween {
+  laws: [Law],
+  languages: Languages,
+  by_sounds: Map<Correspondence, List<Size>>,
+}
 
 pub fn LawsBetween.new(laws: [Law], languages: Languages) -> LawsBetween {
   var by_sounds = Map<Correspondence, List<Size>>()
@@ -16,10 +57,13 @@ pub fn LawsBetween.new(laws: [Law], languages: Languages) -> LawsBetween {
     }
   }
 
-  LawsBetween { laws, by_sounds }
+  LawsBetween { laws, languages, by_sounds }
 }
 
-pub fn LawsBetween.cover(self, one: Match) -> Bool { @by_sounds.has(one.correspondence()) }
+pub fn LawsBetween.cover(self, one: Match) -> Bool {
+  candidates = @by_sounds.get(one.correspondence()) else return false
+  candidates.any(at => @laws[at].is_met_by(one, @languages))
+}
 
 // The lines of the laws that cover any of the matches, whether or not those are evidence.
 pub fn lines_used(laws: [Law], comparison: Comparison) -> Set<Int> {
@@ -34,6 +78,9 @@ pub fn lines_used(laws: [Law], comparison: Comparison) -> Set<Int> {
 fn LawsBetween.add_lines_used(self, edit used: Set<Int>, found: [Match]) {
   for one in found {
     candidates = @by_sounds.get(one.correspondence()) else continue
-    for at in candidates { used.add(@laws[at].line) }
+    for at in candidates {
+      law = @laws[at]
+      if law.is_met_by(one, @languages) { used.add(law.line) }
+    }
   }
 }

@@ -108,6 +108,8 @@ pub fn Inventory.sound(edit self, spelling: Str) -> Sound {
   Sound { spelling, phone, is_vowel: is_vowel(spelling) }
 }
 
+pub fn Inventory.all_phones(self) -> List<Phone> { @phones.values() }
+
 pub fn Inventory.is_classified(self, phone: Phone) -> Bool { @class_names[phone.class] is not none }
 
 pub fn Inventory.label(self, phone: Phone) -> Str { @phones.key_at(phone.id) }
