@@ -4,6 +4,7 @@ import server/scenarios
 import ./alignment { AlignedGroup }
 import ./findings
 import ./helpers { aligned }
+import ./known
 import ./main
 import ./report
 import ./sounds
@@ -68,13 +69,16 @@ type Flag = (Text, Int, Text)
 // Each irregular match, by the real code.
 fn flags(table: Str, min_support: Support = 2) -> List<Flag> {
   groups = aligned(table)
-  found = findings.review(groups, min_support, 1).findings
-    .flat_map(finding => finding.clashes.map(clash => {
-      group = groups[finding.group]
-      entries = clash.subject.halves.map(half => group.entries[half.entry])
-      words = entries.map(entry => "{entry.language} {entry.form}").join("|")
-      (copy group.name, Int(clash.subject.column), words)
-    }))
+  flags_in(findings.review(groups, min_support, 1), groups)
+}
+
+fn flags_in(review: findings.Review, groups: [AlignedGroup]) -> List<Flag> {
+  found = review.findings.flat_map(finding => finding.clashes.map(clash => {
+    group = groups[finding.group]
+    entries = clash.subject.halves.map(half => group.entries[half.entry])
+    words = entries.map(entry => "{entry.language} {entry.form}").join("|")
+    (copy group.name, Int(clash.subject.column), words)
+  }))
 
   found.sorted()
 }
@@ -99,7 +103,7 @@ data PlainGroup { name: Text, words: List<Text>, pairs: List<Pair> }
 
 const language_pairs: List<[Text; 2]> = [["A", "B"], ["A", "C"], ["B", "C"]]
 
-fn plain_group(group: AlignedGroup, languages: [Text; 2]) -> PlainGroup {
+fn plain_group(group: AlignedGroup, languages: [Text; 2], exceptions: [Text]) -> PlainGroup {
   rows = group.rows.map(row => row.map(cell => copy (cell?.spelling else "-")))
   words = List.filled_by(rows.size, at => {
     "{group.entries[at].language} {rows[at].filter(cell => cell != "-").join(" ")}"
@@ -108,6 +112,7 @@ fn plain_group(group: AlignedGroup, languages: [Text; 2]) -> PlainGroup {
   var pairs = List<Pair>()
   for a, first in words {
     for b, second in words {
+      if exceptions.has(first) or exceptions.has(second) { continue }
       if first.starts_with(languages[0]) and second.starts_with(languages[1]) {
         pairs.push(Pair { words: [first, second], rows: [rows[a], rows[b]] })
       }
@@ -140,8 +145,12 @@ fn PlainGroup.linked(self, groups: [PlainGroup]) -> List<PlainGroup> {
   }
 }
 
-fn sightings(aligned_groups: [AlignedGroup], languages: [Text; 2]) -> List<Sighting> {
-  groups = aligned_groups.map(each => plain_group(each, languages))
+fn sightings(
+  aligned_groups: [AlignedGroup],
+  languages: [Text; 2],
+  exceptions: [Text] = [],
+) -> List<Sighting> {
+  groups = aligned_groups.map(each => plain_group(each, languages, exceptions))
   var all = List<Sighting>()
   for group in by_precedence(groups) {
     earlier = group.pairs.flat_map(pair => all.filter(one => one.words == pair.words))
@@ -273,10 +282,10 @@ fn commonest(all: [Sighting], name: fn(Sighting) -> Text) -> List<(Text, List<Si
 }
 
 // The lines that `count` prints, without their padding.
-fn model_counts(table: Str) -> List<Text> {
+fn model_counts(table: Str, exceptions: [Text] = []) -> List<Text> {
   var lines = List<Text>()
   for languages in language_pairs {
-    all = sightings(aligned(table), languages).filter(one => one.is_evidence)
+    all = sightings(aligned(table), languages, exceptions).filter(one => one.is_evidence)
     if all.is_empty() { continue }
     lines.push(languages.join(" ~ "))
     for (sounds, alike) in commonest(all, one => "{one.spots[0].sound} ~ {one.spots[1].sound}") {
@@ -370,9 +379,9 @@ test "nor do copies of some of a ragged group's languages" (seed: u64) {
   expect flags(padded).filter(flag => flag.0.to_int() is not none) == flags(table)
 }
 
-fn model_mixtures(table: Str) -> List<Text> {
+fn model_mixtures(table: Str, exceptions: [Text] = []) -> List<Text> {
   names = language_pairs.flat_map(languages => {
-    groups = aligned(table).map(group => plain_group(group, languages))
+    groups = aligned(table).map(group => plain_group(group, languages, exceptions))
     groups.filter(group => group.is_mixture(groups)).map(group => group.name)
   })
 
@@ -443,4 +452,222 @@ test "copies of any rows change no count, and a warning names each mixture" (see
       expect result.stdout == scenarios.run_command("count words classes").stdout
     },
   )
+}
+
+// A member is a text such as "A p". Each part of the setting has a language, or "" for none.
+data PlainLaw { members: List<Text>, setting: List<(Text, List<Text>)> }
+
+// Each exception starts with its language.
+data PlainKnown { laws: List<PlainLaw>, exceptions: List<Text> }
+
+const some_conditions: List<Text> = [
+  "initial", "final", "medial", "anywhere", "after s", "after a", "after [vowel]", "before i",
+  "before [dental]", "before [vowel]",
+]
+
+fn random_law(edit rng: random.Rng) -> PlainLaw {
+  var languages: List<Text> = ["A", "B", "C"]
+  rng.shuffle(edit languages)
+  languages.truncate(2 + rng.below(2))
+  first = ["p", "t", "s", "a", "i"][rng.below(5)]
+  members = List.filled_by(languages.size, at => {
+    "{languages[at]} {if at == 0 { first } else { [first, "-", "-", "f", "θ", "q"][rng.below(6)] }}"
+  })
+
+  setting = List.filled_by([0, 0, 1, 2][rng.below(4)], _ => {
+    is_led = languages.size == 2 and rng.below(2) == 0
+    language: Text = if is_led { languages[rng.below(2)] } else { "" }
+    (language, List.filled_by(1 + rng.below(2), _ => copy some_conditions[rng.below(10)]))
+  })
+
+  PlainLaw { members, setting }
+}
+
+fn words_of(table: Str) -> List<Text> {
+  table.lines()[1..].map(row => row.split(',').list()[1..].join(" "))
+}
+
+fn random_known(table: Str, seed: u64) -> PlainKnown {
+  var rng = random.new(~seed)
+  laws = List.filled_by(rng.below(30), _ => random_law(edit rng))
+  PlainKnown { laws, exceptions: (words_of(table) + ["A q"]).filter(_ => rng.below(10) == 0) }
+}
+
+fn PlainKnown.lines(self) -> List<Text> {
+  laws = @laws.map(law => {
+    parts = law.setting.map(((language, conditions)) => "{language} {conditions.join(", ")}")
+    "law {law.members.join(" ~ ")}{if parts.is_empty() { "" } else { " ({parts.join(";")})" }}"
+  })
+
+  laws + @exceptions.map(word => "exception {word.replace_first(" ", ": ")}")
+}
+
+// All the conditions that a spot meets.
+fn conditions_of(one: Spot) -> List<Text> {
+  describe_frame(one).split_text(", ").map(condition => copy condition)
+    + ["anywhere", "after {one.before}", "before {one.after}"]
+}
+
+fn PlainLaw.covers(self, one: Sighting) -> Bool {
+  [0, 1].all(side => @members.has("{one.words[side][..1]} {one.spots[side].sound}"))
+    and @setting.all(((language, conditions)) => [0, 1].any(side => {
+      one.words[side].starts_with(language)
+        and conditions.all(condition => conditions_of(one.spots[side]).has(condition))
+    }))
+}
+
+data Outcome { flags: List<Flag>, summary: Text, warnings: List<Text> }
+
+fn model_outcome(table: Str, settled: PlainKnown) -> Outcome {
+  var flagged = List<Flag>(), attested = 0, explained = 0, undecided = 0, seen = List<Sighting>()
+  for languages in language_pairs {
+    all = sightings(aligned(table), languages, settled.exceptions)
+    regular = all.filter(one => not is_irregular(all, all, one, 2))
+    for one in all {
+      same = all.filter(other => [0, 1].all(at => other.spots[at].sound == one.spots[at].sound))
+      is_odd = is_irregular(all, regular, one, 2)
+      if not is_odd and count_alike(same, one, []) >= 2 {
+        attested += 1
+      } else if settled.laws.any(law => law.covers(one)) {
+        explained += 1
+      } else if is_odd {
+        flagged.push((one.group, one.column, one.words.join("|")))
+      } else {
+        undecided += 1
+      }
+    }
+
+    seen.extend(all)
+  }
+
+  var warnings = List<Text>()
+  for at, law in settled.laws {
+    if seen.any(one => law.covers(one)) { continue }
+    warnings.push("{at + 1}: warning: this law covers no match")
+  }
+
+  for at, word in settled.exceptions {
+    if words_of(table).has(word) { continue }
+    warnings.push("{settled.laws.size + at + 1}: warning: this exception names no word")
+  }
+
+  summary = ": {attested} well attested, {explained} explained by laws, {flagged.size} irregular,"
+    + " {undecided} with too little evidence to judge.\n"
+  Outcome { flags: flagged.sorted(), summary, warnings }
+}
+
+fn flags_knowing(table: Str, settled: PlainKnown) -> List<Flag> {
+  var list = word_list.read(table, sounds.read_classes(helpers.classes))
+  stated = known.read(settled.lines().join("\n"), list)
+  list.mark_exceptions(Set.of(stated.exceptions.map(exception => exception.word)))
+  groups = list.groups.map(alignment.align_group)
+  flags_in(findings.review(groups, 2, 1, stated.laws), groups)
+}
+
+fn run_knowing(command: Str, table: Str, lines: [Text]) -> scenarios.CommandResult {
+  scenarios.write_file("words", table)
+  scenarios.write_file("known", lines.join("\n"))
+  scenarios.run_command("{command} words classes --known known")
+}
+
+fn with_tool(scene: fn()) {
+  scenarios.run(main.main, autostart: false, files: [("classes", helpers.classes)], scene)
+}
+
+test "with laws and exceptions, check and count agree with the model" (seed: u64) with scenarios {
+  set_time_limit(120s)
+  table = helpers.table_of(ragged_groups(seed))
+  settled = random_known(table, seed)
+  expected = model_outcome(table, settled)
+  expect flags_knowing(table, settled) == expected.flags
+  with_tool(() => {
+    checked = run_knowing("check", table, settled.lines())
+    expect checked.stdout.ends_with(expected.summary)
+    expect checked.exit_code == if expected.flags.is_empty() { 0 } else { 1 }
+    counted = run_knowing("count", table, settled.lines())
+    expect counted.stdout.lines().map(line => line.words().list().join(" "))
+      == model_counts(table, settled.exceptions)
+    expect counted.stderr == checked.stderr
+    warnings = checked.stderr.lines()
+    idle = warnings.filter_map(line => line.strip_prefix("soundmatch: known:"))
+    expect idle.map(line => copy line) == expected.warnings
+    mixtures = warnings.filter_map(line => line.cut_text("since group ").1)
+    expect mixtures.map(rest => copy rest.cut(' ').0).sorted()
+      == model_mixtures(table, settled.exceptions)
+  })
+}
+
+test "the random laws do clear flags, and leave others" {
+  expect List.filled_by(20, at => u64(at)).count(seed => {
+    table = helpers.table_of(ragged_groups(seed))
+    settled = random_known(table, seed)
+    lawless = flags_knowing(table, PlainKnown { ..settled, laws: [] })
+    0 < flags_knowing(table, settled).size < lawless.size
+  }) >= 5
+}
+
+test "with laws and exceptions, copies change no count and no flag of the originals" (seed: u64)
+    with scenarios {
+  set_time_limit(120s)
+  table = helpers.table_of(ragged_groups(seed))
+  padded = with_copies(table, seed)
+  settled = random_known(table, seed)
+  expect flags_knowing(padded, settled).filter(flag => flag.0.to_int() is not none)
+    == flags_knowing(table, settled)
+  with_tool(() => {
+    expect run_knowing("count", padded, settled.lines()).stdout
+      == run_knowing("count", table, settled.lines()).stdout
+  })
+}
+
+test "reordering or repeating the known lines changes no output" (seed: u64) with scenarios {
+  set_time_limit(120s)
+  table = helpers.table_of(ragged_groups(seed))
+  lines = random_known(table, seed).lines()
+  var rng = random.new(seed), shuffled = lines + lines.filter(_ => rng.below(2) == 0)
+  rng.shuffle(edit shuffled)
+  with_tool(() => {
+    expect run_knowing("check", table, shuffled).stdout == run_knowing("check", table, lines).stdout
+  })
+}
+
+const odd_languages: List<Text> = [
+  "Old", "Old Norse", "Old  Norse", "Old a:", "Arabic", "Arabic (Cairo)", "(x)", "Greek, Attic",
+  "A; B", "A: B", "A ~ B", "final", "after", "law", "-",
+]
+
+const odd_sounds: List<Text> = ["a:", "a~", "~", "a,", "a;", ",", ";", "(h)", "(", ")", "[x]", "a"]
+
+test "law before a heading covers its match, however names and sounds are spelled" (seed: u64) {
+  set_time_limit(120s)
+  var rng = random.new(seed), languages = copy odd_languages, spellings = copy odd_sounds
+  rng.shuffle(edit languages)
+  rng.shuffle(edit spellings)
+  var renamed = Map<Text, Text>(), table = "group\tlanguage\tsounds\n"
+  for at, language in ["A", "B", "C"] { renamed[language] = languages[at] }
+  for at, sound in ["p", "f", "t", "θ", "s", "a", "i"] { renamed[sound] = spellings[at] }
+  for row in helpers.table_of(random_groups(seed, 3)).lines()[1..] {
+    cells = row.split(',').list()
+    word = cells[2].words().map(sound => copy renamed[sound]).join(" ")
+    table.add("{cells[0]}\t{renamed[cells[1]]}\t{word}\n")
+  }
+
+  classes =
+    "lips, (or) teeth: {spellings[..2].join(" ")}\n[tip]; final: {spellings[2..4].join(" ")}"
+  list = word_list.read(table, sounds.read_classes(classes))
+  groups = list.groups.map(alignment.align_group)
+  found = findings.review(groups, 2, 1)
+  for finding in found.findings.first_items(3) {
+    printed =
+      report.review(findings.Review { ..found, findings: [finding] }, groups, list.inventory)
+    lines = printed.lines()
+    var headings = ""
+    for at, line in lines {
+      if line.starts_with("    is in ") { headings.add("law{lines[at - 1]}\n") }
+    }
+
+    left = findings.review(groups, 2, 1, known.read(headings, list).laws)
+    expect left.used_laws.size == headings.lines().size
+    expect left.findings.all(other => other.clashes.all(clash => not finding.clashes.has(clash)))
+  }
 }
