@@ -48,7 +48,8 @@ with open("classes", "w", encoding="utf-8") as file:
 
 def run(command, exit_code, error=""):
     done = subprocess.run(
-        [os.environ["PROGRAM"], command, "words", "classes"], capture_output=True, encoding="utf-8"
+        [os.environ["PROGRAM"], *command.split(), "words", "classes"],
+        capture_output=True, encoding="utf-8",
     )
     assert (done.returncode, done.stderr) == (exit_code, error), (done.returncode, done.stderr)
     return done.stdout
@@ -64,6 +65,18 @@ for cells, line in printed:
     assert [cell for cell in cells.split() if cell != "-"] == rows[int(line) - 1].split()[2:], line
 
 assert len(re.findall(r"^L\d+ ~ L\d+$", run("count", 0), re.MULTILINE)) == 30 * 29 // 2
+
+# Fifty laws of all the languages, and each planted error as an exception.
+with open("known", "w", encoding="utf-8") as file:
+    settings = ["initial", "initial, before [front]", "initial; before [back]"]
+    for setting, sound in [(setting, sound) for setting in settings for sound in CONSONANTS][:50]:
+        members = [f"L{at} {descendant([sound], laws)[0]}" for at, laws in enumerate(languages)]
+        file.write(f"law {' ~ '.join(members)} ({setting})\n")
+    for line in planted:
+        _, language, word = rows[line - 1].split("\t")
+        file.write(f"exception {language}: {word}\n")
+
+assert run("check --known known", 0).startswith("0 findings in 1,000 groups.")
 
 
 def write_with_pile(size):
