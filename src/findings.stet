@@ -2,7 +2,7 @@
 import ./alignment { AlignedGroup }
 import ./culprits { culprits_of }
 import ./evidence { Conflict, ExampleCount, MinSupport, Ruling, cite_other_groups }
-import ./laws { Law, LawsBetween, lines_used }
+import ./laws { Law, LawsBetween, is_covered, lines_used }
 import ./matches { Comparison, Languages, Lexicon, Match }
 import ./word_list { Entry }
 
@@ -123,7 +123,18 @@ fn judge_all(
   max_examples: ExampleCount,
   stated: [Law],
 ) -> Verdicts {
-  claim result.sum_up(evidence.judge(comparison, min_support), max_examples)
+  claim result.sum_up(
+    evidence.judge(comparison, min_support),
+    max_examples,
+    stated,
+    comparison.languages,
+  )
+
+  // Only the comparison's own matches are flagged, and none that the linguist has settled.
+  claim every clash in result.clashes {
+    (comparison.matches + comparison.repeats).has(clash.subject)
+      and not is_covered(stated, clash.subject, comparison.languages)
+  }
 
   // A match that's flagged is never shown as a regular example.
   claim every clash in result.clashes {
@@ -137,11 +148,27 @@ fn judge_all(
   Verdicts.new(evidence.judge(comparison, min_support), max_examples, between)
 }
 
-spec fn Verdicts.sum_up(self, rulings: [Ruling], max_examples: ExampleCount) -> Bool {
+// A covered match that isn't well attested is explained. Any other keeps its verdict.
+spec fn Verdicts.sum_up(
+  self,
+  rulings: [Ruling],
+  max_examples: ExampleCount,
+  stated: [Law],
+  languages: Languages,
+) -> Bool {
   @attested == rulings.count(ruling => ruling.verdict is :attested)
-    and @undecided == rulings.count(ruling => ruling.verdict is :undecided)
+    and @explained == rulings.count(ruling => {
+      ruling.verdict is not :attested and is_covered(stated, ruling.subject, languages)
+    })
+    and @undecided == rulings.count(ruling => {
+      ruling.verdict is :undecided and not is_covered(stated, ruling.subject, languages)
+    })
     and @clashes.map(clash => clash.subject)
-      == rulings.filter(ruling => ruling.verdict is :irregular(_)).map(ruling => ruling.subject)
+      == rulings
+        .filter(ruling => {
+          ruling.verdict is :irregular(_) and not is_covered(stated, ruling.subject, languages)
+        })
+        .map(ruling => ruling.subject)
     and every clash in @clashes {
       any ruling in rulings { clash.is_from(ruling, max_examples) }
     }
@@ -158,11 +185,11 @@ fn Verdicts.new(rulings: [Ruling], max_examples: ExampleCount, between: LawsBetw
     if ruling.verdict is :irregular(conflicts) { cite_other_groups(conflicts, ruling.subject) }
   }
 
-  claim result.sum_up(rulings, max_examples)
+  claim result.sum_up(rulings, max_examples, between.laws, between.languages)
 
   var verdicts = Verdicts { clashes: [], attested: 0, explained: 0, undecided: 0 }
   for at, ruling in rulings {
-    invariant verdicts.sum_up(rulings[..at], max_examples)
+    invariant verdicts.sum_up(rulings[..at], max_examples, between.laws, between.languages)
 
     match ruling.verdict {
       :attested => verdicts.attested += 1

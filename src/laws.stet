@@ -11,7 +11,50 @@ pub data Part { language: Text?, conditions: List<Condition> }
 pub type Condition = initial | final | medial | anywhere | after(Neighbor) | before(Neighbor)
 pub type Neighbor = sound(Phone) | class(Size)
 
+// A law has the match's two languages with their sounds, and the match is in its setting.
+pub spec fn is_covered(laws: [Law], one: Match, languages: Languages) -> Bool {
+  opaque
+  any law in laws {
+    law.gives(languages, one.correspondence()) and law.admits(one, languages)
+  }
+}
+
+spec fn Law.gives(self, languages: Languages, sounds: Correspondence) -> Bool {
+  (@sounds.has(languages.0) and @sounds[languages.0] == sounds.0)
+    and (@sounds.has(languages.1) and @sounds[languages.1] == sounds.1)
+}
+
+spec fn Law.admits(self, one: Match, languages: Languages) -> Bool {
+  every part in @setting {
+    if part.language is some(named) {
+      named == languages.0 and meets(one.halves[0], part.conditions)
+        or named == languages.1 and meets(one.halves[1], part.conditions)
+    } else {
+      meets(one.halves[0], part.conditions) or meets(one.halves[1], part.conditions)
+    }
+  }
+}
+
+spec fn meets(half: Half, conditions: [Condition]) -> Bool {
+  every condition in conditions {
+    match condition {
+      :initial => half.before is none
+      :final => half.after is none
+      :medial => half.before is not none and half.after is not none
+      :anywhere => true
+      :after(wanted) => half.before is some(phone) and names(wanted, phone)
+      :before(wanted) => half.after is some(phone) and names(wanted, phone)
+    }
+  }
+}
+
+spec fn names(neighbor: Neighbor, phone: Phone) -> Bool {
+  neighbor == :sound(phone) or neighbor == :class(phone.class)
+}
+
 fn Law.is_met_by(self, one: Match, languages: Languages) -> Bool {
+  claim result == @admits(one, languages)
+
   @setting.all(part => part.holds(one, languages))
 }
 
@@ -44,14 +87,32 @@ fn Neighbor.fits(self, found: Phone?) -> Bool {
 
 // The laws that have two given languages, indexed by the correspondence that they give them.
 pub type LawsBetween {
+  pub readonly laws: [Law],
+  pub readonly languages: Languages,
+  by_sounds: Map<Correspondence, List<Size>>,
+}
+  claim indexes(@by_sounds, @laws, @languages)
+
+spec fn indexes(
+  by_sounds: Map<Correspondence, List<Size>>,
   laws: [Law],
   languages: Languages,
-  by_sounds: Map<Correspondence, List<Size>>,
+) -> Bool {
+  every sounds: Correspondence {
+    every at: Size {
+      (by_sounds.get(sounds) is some(listed) and listed.has(at))
+        == (at < laws.size and laws[at].gives(languages, sounds))
+    }
+  }
 }
 
 pub fn LawsBetween.new(laws: [Law], languages: Languages) -> LawsBetween {
+  claim identical(result.laws, laws) and result.languages == languages
+
   var by_sounds = Map<Correspondence, List<Size>>()
   for at, law in laws {
+    invariant indexes(by_sounds, laws[..at], languages)
+
     if law.sounds.has(languages.0) and law.sounds.has(languages.1) {
       by_sounds.get_or_insert((law.sounds[languages.0], law.sounds[languages.1]), []).push(at)
     }
@@ -61,6 +122,8 @@ pub fn LawsBetween.new(laws: [Law], languages: Languages) -> LawsBetween {
 }
 
 pub fn LawsBetween.cover(self, one: Match) -> Bool {
+  claim result == is_covered(@laws, one, @languages)
+
   candidates = @by_sounds.get(one.correspondence()) else return false
   candidates.any(at => @laws[at].is_met_by(one, @languages))
 }

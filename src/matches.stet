@@ -40,6 +40,30 @@ pub type Lexicon {
   // Exceptions are left out.
   entries: Map<Text, Map<Size, List<Size>>>,
 }
+  claim lists_no_exception(@entries, @groups)
+
+// The entry is a word of this language, and isn't an exception.
+spec fn is_ordinary(groups: [AlignedGroup], group: Size, entry: Size, language: Str) -> Bool {
+  groups.get(group)?.entries.get(entry) is some(found)
+    and found.language == language
+    and not found.is_exception
+}
+
+spec fn lists_no_exception(
+  entries: Map<Text, Map<Size, List<Size>>>,
+  groups: [AlignedGroup],
+) -> Bool {
+  every language, by_group in entries {
+    every group, listed in by_group {
+      every entry in listed { is_ordinary(groups, group, entry, language) }
+    }
+  }
+}
+
+spec fn Lexicon.can_pair(self, group: Size, entries: (Size, Size), languages: Languages) -> Bool {
+  is_ordinary(@groups, group, entries.0, languages.0)
+    and is_ordinary(@groups, group, entries.1, languages.1)
+}
 
 pub fn Lexicon.new(groups: [AlignedGroup]) -> Lexicon {
   var entries = Map<Text, Map<Size, List<Size>>>()
@@ -100,26 +124,37 @@ spec fn Match.is_from(self, heard: Testimony) -> Bool {
 // The word pairs of each group that has both languages, by precedence.
 fn Lexicon.cognates(self, languages: Languages) -> Cognates {
   claim every group, found in result {
-    every pair in found { @is_real(group, pair) }
+    every pair in found {
+      @is_real(group, pair) and @can_pair(group, pair.entries, languages)
+    }
   }
 
   partners = @entries[languages.1]
   var all = Cognates()
   for group, firsts in @entries[languages.0] {
     seconds = partners.get(group) else continue
-    entries = @groups[group].entries
-    var pairs = List<WordPair>()
-    for first in firsts {
-      for second in seconds {
-        forms = (entries[first].form[..], entries[second].form[..])
-        pairs.push(WordPair { entries: (first, second), forms })
-      }
-    }
-
-    all[group] = pairs
+    all[group] = @word_pairs(group, firsts, seconds)
   }
 
   all
+}
+
+fn Lexicon.word_pairs(self, group: Size, firsts: [Size], seconds: [Size]) -> List<WordPair> {
+  from self
+  claim every pair in result {
+    @is_real(group, pair) and firsts.has(pair.entries.0) and seconds.has(pair.entries.1)
+  }
+
+  entries = @groups[group].entries
+  var pairs = List<WordPair>()
+  for first in firsts {
+    for second in seconds {
+      forms = (entries[first].form[..], entries[second].form[..])
+      pairs.push(WordPair { entries: (first, second), forms })
+    }
+  }
+
+  pairs
 }
 
 pub data Mixture { group: Size, languages: Languages, strangers: Strangers }
@@ -143,6 +178,12 @@ fn Lexicon.has_variants(self, language: Str) -> Bool {
 }
 
 pub fn Lexicon.compare(self, languages: Languages) -> Comparison {
+  // No match has an exception in it, so none is blamed or evidence.
+  claim result.languages == languages
+  claim every one in result.matches + result.repeats {
+    @can_pair(one.group, (one.halves[0].entry, one.halves[1].entry), languages)
+  }
+
   // A pair of words has the same witness in each group that it's checked in.
   claim every a in result.matches + result.repeats {
     every b in result.matches + result.repeats {

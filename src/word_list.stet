@@ -115,6 +115,12 @@ pub fn WordList.words(self) -> Set<Word> {
 }
 
 pub fn WordList.mark_exceptions(edit self, words: Set<Word>) {
+  claim every group in @groups {
+    every entry in group.entries {
+      entry.is_exception == words.has((entry.language, entry.form))
+    }
+  }
+
   for edit group in @groups {
     for edit entry in group.entries { entry.is_exception = words.has(entry.word()) }
   }
