@@ -41,6 +41,15 @@ spec fn times_reported(findings: [Finding], clash: Clash) -> Int {
   findings.sum(finding => finding.clashes.count_of(clash))
 }
 
+// Neither word is an exception, and no law covers the match.
+spec fn is_unsettled(one: Match, groups: [AlignedGroup], stated: [Law]) -> Bool {
+  groups.get(one.group)?.entries.get(one.halves[0].entry) is some(first)
+    and groups.get(one.group)?.entries.get(one.halves[1].entry) is some(second)
+    and not first.is_exception
+    and not second.is_exception
+    and not is_covered(stated, one, (first.language, second.language))
+}
+
 // The findings with the most clashes come first.
 pub data Review {
   findings: List<Finding>,
@@ -68,6 +77,11 @@ pub fn review(
       == judged.sum(verdicts => verdicts?.clashes.count_of(clash) else 0)
   }
 
+  // Nothing that the linguist has settled is reported again.
+  claim every clash: Clash {
+    is_unsettled(clash.subject, groups, stated) or times_reported(result.findings, clash) == 0
+  }
+
   claim result.attested == judged.sum(verdicts => verdicts?.attested else 0)
   claim result.explained == judged.sum(verdicts => verdicts?.explained else 0)
   claim result.undecided == judged.sum(verdicts => verdicts?.undecided else 0)
@@ -84,6 +98,11 @@ pub fn review(
         == judged[..at].sum(done => done?.clashes.count_of(clash) else 0)
     }
 
+    invariant every clash: Clash {
+      is_unsettled(clash.subject, groups, stated)
+        or by_group.sum(clashes => clashes.count_of(clash)) == 0
+    }
+
     invariant attested == judged[..at].sum(done => done?.attested else 0)
     invariant explained == judged[..at].sum(done => done?.explained else 0)
     invariant undecided == judged[..at].sum(done => done?.undecided else 0)
@@ -92,6 +111,7 @@ pub fn review(
     comparison = lexicon.compare(languages)
     used_laws.add_all(lines_used(stated, comparison))
     verdicts = judge_all(comparison, min_support, max_examples, stated)
+    prove every clash in verdicts.clashes { is_unsettled(clash.subject, groups, stated) }
     attested += verdicts.attested
     explained += verdicts.explained
     undecided += verdicts.undecided

@@ -66,6 +66,8 @@ spec fn Lexicon.can_pair(self, group: Size, entries: (Size, Size), languages: La
 }
 
 pub fn Lexicon.new(groups: [AlignedGroup]) -> Lexicon {
+  claim result.groups == groups
+
   var entries = Map<Text, Map<Size, List<Size>>>()
   for group in by_precedence(groups) {
     for at, entry in groups[group].entries {
