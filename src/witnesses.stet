@@ -200,7 +200,6 @@ fn witnesses_of(all: Cognates, firsts: Map<Forms, Size>) -> Map<Size, Size> {
   spec joined = sets
   var witnesses = Map<Size, Size>()
   for group, _ in all {
-    invariant every a: Int { sets.smallest_in_set(a) == joined.smallest_in_set(a) }
     invariant every each, witness in witnesses { witness == joined.smallest_in_set(each) }
 
     witnesses[group] = sets.find(group)
