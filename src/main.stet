@@ -34,8 +34,8 @@ data Count {
 }
 
 Options is cli.Cli { command as "COMMAND" }
-Check is cli.Cli
-Count is cli.Cli
+Check is cli.Cli { known as "--known FILE" }
+Count is cli.Cli { known as "--known FILE" }
 
 // A run can't go on. This holds the message for the user.
 data Trouble { message: Text }
