@@ -1,7 +1,9 @@
 # Notes
 
 ## Open questions about the spec
-None.
+- Should alignments leave affixes out? The ticket on affixes has every command ignore them, but
+  SPEC.md and rule 1 say that an alignment gives back all the sounds that I typed. So alignments
+  show them, in `align` and in findings, though nothing is lined up with them.
 
 ## Rules that must always hold
 1. Taking the gaps out of an alignment gives back exactly the sounds that I typed.
@@ -17,6 +19,7 @@ None.
 8. A match that a law covers is never flagged, and a law changes the verdict on no other match.
 9. A word that I've named as an exception is never blamed or evidence, however often it's entered.
 10. Reordering or repeating the lines of the known file changes nothing on standard output.
+11. Marking an affix gives the same counts, verdicts and blame as deleting it by hand.
 
 ## Other rules
 - Support in a match's own context always clears it. Support in a wider setting, such as "before a
@@ -54,3 +57,7 @@ None.
 - A law that only covers repeated word pairs, or matches that other laws cover too, gets no warning.
   One that would only cover an exception's matches does.
 - Each line of the known file gets its own warning, even if it's a repeat. They come in line order.
+- An affix can't have `-` or a control character in it. A sound that's only in affixes is one that
+  the word list lacks, when a law is read.
+- A mistake in a CSV file's quotes is reported before any other, unless a row above it has a mark.
+  Then the first bad line is.
