@@ -1,3 +1,6 @@
+import server/scenarios { CommandResult, run_command, write_file }
+import ./main
+
 // The three parts between bars, or why the word is refused.
 fn reading(written: Str) -> Text {
   parts = read_word(written, 1) catch e { return e.message }
@@ -40,4 +43,167 @@ test "of all the words of up to eight marks and sounds, just those of four shape
       expect reading(word.join(" ")).has('|') == is_valid
     }
   }
+}
+
+fn with_tool(scene: fn()) {
+  classes = "labial: p b f\ndental: t d\nnasal: m n\nvowel: a e i o u\n"
+  scenarios.run(main.main, autostart: false, files: [("classes", classes)], scene)
+}
+
+fn run_on(command: Str, rows: Str) -> CommandResult {
+  write_file("words", "group,language,sounds\n{rows}")
+  run_command("{command} words classes")
+}
+
+test "a stem's edges are initial and final" with scenarios {
+  rows = "one,A,( m u ) p a\none,B,f a ( t i )\n"
+  with_tool(() => {
+    expect run_on("count", rows) == CommandResult {
+      stdout: """
+        A ~ B
+          a ~ a in 1 group
+            A  1  final, after [labial]
+            B  1  final, after [labial]
+          p ~ f in 1 group
+            A  1  initial, before [vowel]
+            B  1  initial, before [vowel]
+
+
+        """,
+    }
+  })
+}
+
+test "groups are linked by their stems" with scenarios {
+  rows = "one,A,p a\none,B,f a\ntwo,A,p a ( n i )\ntwo,B,( m u ) f a ( t i )\n"
+    + "three,A,( m u ) p i\nthree,B,f i\n"
+  with_tool(() => {
+    expect run_on("count", rows) == CommandResult {
+      stdout: """
+        A ~ B
+          p ~ f in 2 groups
+            A  2  initial, before [vowel]
+            B  2  initial, before [vowel]
+          a ~ a in 1 group
+            A  1  final, after [labial]
+            B  1  final, after [labial]
+          i ~ i in 1 group
+            A  1  final, after [labial]
+            B  1  final, after [labial]
+
+
+        """,
+    }
+  })
+}
+
+test "an ending isn't flagged as lost sounds" with scenarios {
+  rows = "one,A,p a t a\none,B,f a t a\ntwo,A,p a n a\ntwo,B,f a n a\n"
+    + "three,A,p a m a\nthree,B,f a m a\nfour,A,p a d a\nfour,B,f a d a ( t a )\n"
+  with_tool(() => {
+    expect run_on("check", rows) == CommandResult {
+      stdout: """
+        0 findings in 4 groups. Sound matches: 12 well attested, 0 irregular, 4 with too little evidence to judge.
+
+        """,
+    }
+  })
+}
+
+test "stems are support and examples" with scenarios {
+  rows = "one,A,p a\none,B,f a\ntwo,A,( m u ) p e\ntwo,B,f e\n"
+    + "three,A,p i\nthree,B,( t a ) f i ( n a )\nfour,A,p o\nfour,B,b o\n"
+  with_tool(() => {
+    expect run_on("check --examples 1", rows) == CommandResult {
+      exit_code: 1,
+      stdout: """
+        four: possible typing error in A (line 8) or B (line 9)
+          A  [p]  o   (line 8)
+          B  [b]  o   (line 9)
+          A p ~ B b (A initial, before [vowel])
+            is in 0 other groups, against 3 with p ~ f:
+              one  [p] a  ~  [f] a
+
+        1 finding in 4 groups. Sound matches: 3 well attested, 1 irregular, 4 with too little evidence to judge.
+
+        """,
+    }
+  })
+}
+
+test "a spelling with parentheses in it is a sound" with scenarios {
+  rows = "one,A,p a (h)\none,B,f a\n"
+  with_tool(() => {
+    expect run_on("align", rows) == CommandResult {
+      stdout: """
+        one
+          A  p  a  (h)   (line 2)
+          B  f  a  -     (line 3)
+
+        """,
+      stderr: "soundmatch: words:2: warning: (h) is in no class\n",
+    }
+  })
+}
+
+test "the first line with a bad mark stops the run" with scenarios {
+  command = each("align", "check", "count")
+  with_tool(() => {
+    expect run_on(command, "one,A,p a\none,B,f ( u m ) a\ntwo,A,p i ( t a\n") == CommandResult {
+      exit_code: 2,
+      stderr: "soundmatch: words:3: an affix is in the middle of the stem\n",
+    }
+
+    expect run_on(command, "one,A,( p a )\none,B,f a\n")
+      == CommandResult { exit_code: 2, stderr: "soundmatch: words:2: the word has no stem\n" }
+  })
+}
+
+test "align shows each affix beside its stem, with no gap and no warning" with scenarios {
+  rows = "1,A,( f a ʔ a ) m a t e\n1,B,m a t ( e\u{301} )\n1,B,m a t\n1,B,m a t (  \u{e9} )\n"
+    + "2,A,p a\n2,B,f a\n"
+  with_tool(() => {
+    expect run_on("align", rows) == CommandResult {
+      stdout: """
+        1
+          A  ( f a ʔ a )  m  a  t  e          (line 2)
+          B               m  a  t  -  ( e\u{301} )   (lines 3, 5)
+          B               m  a  t  -          (line 4)
+
+        2
+          A  p  a   (line 6)
+          B  f  a   (line 7)
+
+        """,
+    }
+  })
+}
+
+test "a finding blames a stem once, and shows it with each of its affixes" with scenarios {
+  rows = "1,A,( m u ) p a\n1,B,f a\n2,A,p e\n2,B,f e\n3,A,p i\n3,B,f i\n"
+    + "4,A,p o\n4,B,( m u ) b o\n4,B,b o ( t i )\n"
+  with_tool(() => {
+    expect run_on("check --examples 1", rows).stdout == """
+      4: possible typing error in A (line 8) or B (lines 9, 10)
+        A           [p]  o            (line 8)
+        B  ( m u )  [b]  o            (line 9)
+        B           [b]  o  ( t i )   (line 10)
+        A p ~ B b (A initial, before [vowel])
+          is in 0 other groups, against 3 with p ~ f:
+            1  [p] a  ~  [f] a
+
+      1 finding in 4 groups. Sound matches: 3 well attested, 1 irregular, 4 with too little evidence to judge.
+
+      """
+  })
+}
+
+test "the limit of 20 counts stems" with scenarios {
+  rows = List.filled_by(21, at => "1,A,p ({" a".repeat(at + 1)} )\n").join("")
+  command = each("check", "count")
+  with_tool(() => {
+    expect run_on(command, rows).exit_code == 0
+    expect run_on(command, rows.replace(" )", "").replace("p (", "( p )")).stderr
+      .contains("21 different words of A")
+  })
 }

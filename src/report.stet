@@ -6,27 +6,38 @@ import ./evidence { Conflict }
 import ./findings { Clash, Finding, Review }
 import ./matches { Comparison, Correspondence, Match, Mixture }
 import ./sounds { Inventory, Phone, Sound }
-import ./word_list { Entry }
+import ./word_list { Source }
 
 pub fn alignments(groups: [AlignedGroup]) -> Text {
   groups.map(group => "{group.name}\n{alignment_table(group, [], [])}").join("\n")
 }
 
-// Marks the suspects' cells in `columns`.
+// Marks the suspects' cells in `columns`. A stem has a row for each way that it's affixed, so that
+// every sound that was typed is shown.
 fn alignment_table(group: AlignedGroup, suspects: [Size], columns: [Size]) -> Text {
+  has_prefixes = group.entries.any(entry => entry.sources.any(source => source.prefix != ""))
+  has_suffixes = group.entries.any(entry => entry.sources.any(source => source.suffix != ""))
   var table = List<List<Text>>()
   for at, entry in group.entries {
-    var cells: List<Text> = ["  {entry.language}"]
+    var stem = List<Text>()
     for column, cell in group.rows[at] {
       text = marked(cell, suspects.has(at) and columns.has(column))
 
       // The space keeps the other sounds of a column in line with one that's in brackets.
-      cells.push(if columns.has(column) and not suspects.has(at) { " {text}" } else { text })
+      stem.push(if columns.has(column) and not suspects.has(at) { " {text}" } else { text })
     }
 
     remark = if entry.is_exception { " exception" } else { "" }
-    cells.push(" {line_numbers(entry)}{remark}")
-    table.push(cells)
+    by_affixes =
+      entry.sources.group_by(source => (unicode.nfc(source.prefix), unicode.nfc(source.suffix)))
+    for _, sources in by_affixes {
+      var cells: List<Text> = ["  {entry.language}"]
+      if has_prefixes { cells.push(sources[0].prefix) }
+      cells.extend(stem)
+      if has_suffixes { cells.push(sources[0].suffix) }
+      cells.push(" {line_numbers(sources)}{remark}")
+      table.push(cells)
+    }
   }
 
   unicode.format_table(table, [])
@@ -37,9 +48,9 @@ fn marked(cell: Sound?, is_marked: Bool) -> Text {
   if is_marked { "[{spelling}]" } else { spelling }
 }
 
-fn line_numbers(entry: Entry) -> Text {
-  noun = if entry.lines.size == 1 { "line" } else { "lines" }
-  "({noun} {entry.lines.map(line => "{line}").join(", ")})"
+fn line_numbers(sources: [Source]) -> Text {
+  noun = if sources.size == 1 { "line" } else { "lines" }
+  "({noun} {sources.map(source => "{source.line}").join(", ")})"
 }
 
 // Lists two languages' correspondences, commonest first, each with its frames in both words.
@@ -108,8 +119,10 @@ pub fn review(
 
 fn finding_text(finding: Finding, groups: [AlignedGroup], inventory: Inventory) -> Text {
   group = groups[finding.group]
-  suspects =
-    finding.suspects.map(at => "{group.entries[at].language} {line_numbers(group.entries[at])}")
+  suspects = finding.suspects.map(at => {
+    "{group.entries[at].language} {line_numbers(group.entries[at].sources)}"
+  })
+
   var text = "{group.name}: possible {finding.cause().label} in {suspects.join(" or ")}\n"
   text.add(alignment_table(group, finding.suspects, finding.columns()))
   for column in finding.columns() {

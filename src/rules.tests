@@ -636,7 +636,9 @@ const odd_languages: List<Text> = [
   "A; B", "A: B", "A ~ B", "final", "after", "law", "-",
 ]
 
-const odd_sounds: List<Text> = ["a:", "a~", "~", "a,", "a;", ",", ";", "(h)", "(", ")", "[x]", "a"]
+const odd_sounds: List<Text> = [
+  "a:", "a~", "~", "a,", "a;", ",", ";", "(h)", "((", "))", "[x]", "a",
+]
 
 test "law before a heading covers its match, however names and sounds are spelled" (seed: u64) {
   set_time_limit(120s)

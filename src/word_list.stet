@@ -1,16 +1,20 @@
 // The linguist's word list, gathered into groups with a proposed common ancestor.
 import csv
 import unicode
+import ./affixes
 import ./sounds { BadLine, Inventory, Sound }
 
-// One word. A row that repeats it in the same group only adds to `lines`.
+// One word's stem. A row that repeats it in the same group only adds to `sources`.
 pub data Entry {
   language: Text,
   sounds: List<Sound>,
   form: Text,  // The sounds in a standard spelling, which is the same for duplicates.
-  lines: List<Int>,
+  sources: List<Source>,
   is_exception: Bool = false,  // It's aligned with its group, but forms no word pairs.
 }
+
+// A row that has an entry's stem. Its affixes have their marks, and are only kept to be shown.
+pub data Source { line: Int, prefix: Text, suffix: Text }
 
 // A language and a form, in whichever groups they turn up.
 pub type Word = (Text, Text)
@@ -45,11 +49,12 @@ pub fn read(text: Str, take inventory: Inventory) -> WordList {
 
     name = sounds.read_name(row.cells[group_at], "group", line)
     language = sounds.read_name(row.cells[language_at], "language", line)
-    spellings = sounds.read_spellings(row.cells[sounds_at], line)
-    word = spellings.map(each => inventory.sound(each))
-    form = form_of(spellings)
-    entry = Entry { language, sounds: word, form, lines: [] }
-    groups.get_or_insert(name, Map()).get_or_insert((language, form), entry).lines.push(line)
+    word = affixes.read_word(row.cells[sounds_at], line)
+    stem = word.stem.map(each => inventory.sound(each))
+    form = form_of(word.stem)
+    entry = Entry { language, sounds: stem, form, sources: [] }
+    source = Source { line, prefix: word.prefix.join(" "), suffix: word.suffix.join(" ") }
+    groups.get_or_insert(name, Map()).get_or_insert((language, form), entry).sources.push(source)
   }
 
   WordList {
@@ -101,8 +106,8 @@ pub fn WordList.unclassified(self) -> List<(Int, Text)> {
     for entry in group.entries {
       for sound in entry.sounds {
         if @inventory.is_classified(sound.phone) { continue }
-        edit first = first_lines.get_or_insert(@inventory.label(sound.phone), entry.lines[0])
-        first = min(first, entry.lines[0])
+        edit first = first_lines.get_or_insert(@inventory.label(sound.phone), entry.sources[0].line)
+        first = min(first, entry.sources[0].line)
       }
     }
   }
@@ -152,5 +157,5 @@ pub fn WordList.check_has_no_pile(self) {
 
 // The line of a group's first row.
 pub fn first_line(entries: [Entry]) -> Int {
-  entries.map(entry => entry.lines[0]).min() else panic("a group has entries")
+  entries.map(entry => entry.sources[0].line).min() else panic("a group has entries")
 }

@@ -6,7 +6,8 @@ fn parsed(text: Str) -> WordList { read(text, sounds.read_classes("vowel: a e\ns
 fn listed(text: Str) -> List<Text> {
   parsed(text).groups.flat_map(group => group.entries.map(entry => {
     spellings = entry.sounds.map(sound => sound.spelling)
-    "{group.name}/{entry.language}/{spellings.join(".")}/{entry.lines}"
+    lines = entry.sources.map(source => source.line)
+    "{group.name}/{entry.language}/{spellings.join(".")}/{lines}"
   }))
 }
 
