@@ -207,3 +207,34 @@ test "the limit of 20 counts stems" with scenarios {
       .contains("21 different words of A")
   })
 }
+
+test "laws and exceptions go by stems" with scenarios {
+  rows = "one,A,p a\none,B,f a\ntwo,A,p e\ntwo,B,f e\nthree,A,p i\nthree,B,f i\n"
+    + "four,A,( m u ) p o\nfour,B,( m u ) b o\nfive,A,p u\nfive,B,p u ( n a )\n"
+  word = each("( t a ) p u", "p u", "p u ( n a )")
+  with_tool(() => {
+    write_file("known", "law A p ~ B b (initial)\nexception B: {word}\n")
+    expect run_on("check --known known", rows) == CommandResult {
+      stdout: "0 findings in 5 groups. Sound matches: 3 well attested, 1 explained by laws, 0 irregular, 4 with too little evidence to judge.\n",
+    }
+  })
+}
+
+test "a bad mark in an exception stops the run" with scenarios {
+  word = each("p ( a", "( ( a ) ) p", "( ) p", "( p )", "p ( a ) p", "p ( a ) ( a )")
+  with_tool(() => {
+    write_file("known", "exception A:( a ) p\nexception A: {word} # )\nlaw\n")
+    expect run_on("{each("check", "count")} --known known", "1,A,p\n1,B,f\n")
+      == CommandResult { exit_code: 2, stderr: "soundmatch: known:2: {reading(word)}\n" }
+  })
+}
+
+test "a lone parenthesis is still a sound in a class or a law" with scenarios {
+  with_tool(() => {
+    write_file("classes", "odd: ) p ( f\n")
+    write_file("known", "law A p ~ B f ~ C )\nlaw A ( ~ B ) (after (, before ))\n")
+    result = run_on("check --known known", "1,A,( a ) p\n1,B,f\n1,C,f\n")
+    expect result.stdout.contains(" 1 explained by laws,")
+    expect result.stderr == "soundmatch: known:2: warning: this law covers no match\n"
+  })
+}

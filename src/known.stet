@@ -1,6 +1,7 @@
 // Reads the file of what the linguist has already settled. Names and sounds may have spaces or the
 // file's own punctuation in them, so they're found by trying those that the other files have.
 import unicode
+import ./affixes
 import ./laws { Condition, Law, Neighbor, Part }
 import ./sounds { BadLine, Inventory, Phone }
 import ./word_list { Word, WordList }
@@ -68,7 +69,7 @@ fn Reader.unknown_language(self, text: Str) -> BadLine {
   @mistake("the language of \"{text}\" isn't in the word list")
 }
 
-// Reads "Hawaiian: m a t a n i".
+// Reads "Hawaiian: m a t a n i". Only the stem is kept.
 fn Reader.exception(self, text: Str) -> Exception {
   led = cut_name(text, @languages, next => unicode.trim(next).starts_with(":"))
   (language, rest) = led else {
@@ -77,7 +78,7 @@ fn Reader.exception(self, text: Str) -> Exception {
     fail @mistake("the language {sounds.read_name(name, "language", @line)} isn't in the word list")
   }
 
-  form = word_list.form_of(sounds.read_spellings(rest.trim_prefix(":"), @line))
+  form = word_list.form_of(affixes.read_word(rest.trim_prefix(":"), @line).stem)
   Exception { line: @line, word: (language, form) }
 }
 
