@@ -59,5 +59,5 @@
 - Each line of the known file gets its own warning, even if it's a repeat. They come in line order.
 - An affix can't have `-` or a control character in it. A sound that's only in affixes is one that
   the word list lacks, when a law is read.
-- A mistake in a CSV file's quotes is reported before any other, unless a row above it has a mark.
-  Then the first bad line is.
+- Malformed CSV, such as a stray quote, is reported before the list's other mistakes, unless a row
+  above it has a mark. Then the first bad line is.

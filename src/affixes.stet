@@ -1,4 +1,5 @@
 // Tells a word's stem from the affixes that the linguist has marked, as in "( f a ʔ a ) m a t e".
+import unicode
 import ./sounds { BadLine }
 
 // An affix includes its two marks, and is empty if the word has none on that side.
@@ -18,6 +19,8 @@ pub fn read_word(written: Str, line: Int) -> Parts {
     fail BadLine { line, message: mistake.message }
   }
 }
+
+pub fn has_mark(written: Str) -> Bool { unicode.words(written).any(is_mark) }
 
 fn is_mark(spelling: Str) -> Bool { spelling is "(" | ")" }
 

@@ -33,7 +33,13 @@ data Row { line: Int, cells: List<Text> }
 
 // Reads a table whose first row names the columns group, language and sounds.
 pub fn read(text: Str, take inventory: Inventory) -> WordList {
-  rows = read_rows(text.trim_prefix("\u{feff}"))
+  (rows, bad_csv) = read_rows(text.trim_prefix("\u{feff}"))
+
+  // Malformed CSV is reported at once, unless that could hide a bad mark on an earlier line.
+  if bad_csv is some(mistake) and not rows.any(row => row.cells.any(affixes.has_mark)) {
+    fail mistake
+  }
+
   header = rows.first() else fail BadLine { line: 1, message: "the word list is empty" }
   group_at = header.column("group")
   language_at = header.column("language")
@@ -57,6 +63,8 @@ pub fn read(text: Str, take inventory: Inventory) -> WordList {
     groups.get_or_insert(name, Map()).get_or_insert((language, form), entry).sources.push(source)
   }
 
+  if bad_csv is some(mistake) { fail mistake }
+
   WordList {
     inventory,
     groups: groups.map((name, entries) => Group {
@@ -67,10 +75,11 @@ pub fn read(text: Str, take inventory: Inventory) -> WordList {
 }
 
 // Leaves out blank rows. Tab-separated cells are never quoted, since a transcription may use ".
-fn read_rows(text: Str) -> List<Row> {
-  var rows = List<Row>()
+// If a CSV row is malformed, this returns the rows above it, and the mistake.
+fn read_rows(text: Str) -> (List<Row>, BadLine?) {
+  var rows = List<Row>(), bad_csv: BadLine? = none
   lines = text.lines()
-  header_at = lines.find_where(line => not line.is_blank()) else return rows
+  header_at = lines.find_where(line => not line.is_blank()) else return (rows, none)
 
   // Any other row that runs into the next is refused for having too many cells.
   sounds.check_is_one_line(lines[header_at], header_at + 1)
@@ -80,13 +89,19 @@ fn read_rows(text: Str) -> List<Row> {
     }
   } else {
     var reader = csv.reader(text, ',')
-    while (reader.next() catch e { fail BadLine { line: e.line, message: "{e.kind.message()}" } }) {
+    loop {
+      has_row = reader.next() catch e {
+        bad_csv = BadLine { line: e.line, message: "{e.kind.message()}" }
+        break
+      }
+
+      if not has_row { break }
       rows.push(Row { line: reader.line, cells: reader.row })
     }
   }
 
   rows.retain(row => row.cells.any(cell => not cell.is_blank()))
-  rows
+  (rows, bad_csv)
 }
 
 fn Row.column(self, name: Str) -> Int {

@@ -62,3 +62,10 @@ test "however its lines end, a table is read in full or refused" {
 
   expect entries == ["1/A/p/[2]", "1/B/t/[3]"]
 }
+
+test "malformed CSV doesn't hide a bad mark above it, and otherwise comes first" {
+  expect parsed("{header}1,A,( p\n1,B,\"p") fails BadLine { line: 2, .. }
+  expect parsed("{header}1,A,\n1,A,( p\n1,B,\"p") fails BadLine { line: 2, .. }
+  expect parsed("{header}1,A,( a ) p\n1,B,\"p\n1,C,( p") fails BadLine { line: 3, .. }
+  expect parsed("{header}1,A,\n1,B,\"p") fails BadLine { line: 3, .. }
+}
