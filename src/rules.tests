@@ -673,3 +673,62 @@ test "law before a heading covers its match, however names and sounds are spelle
     expect left.findings.all(other => other.clashes.all(clash => not finding.clashes.has(clash)))
   }
 }
+
+// Gives some of the lines' words a prefix or a suffix. A word runs from `separator` to the end of
+// its line. No class has x.
+fn with_affixes(lines: [Text], separator: Str, edit rng: random.Rng) -> List<Text> {
+  choices = ["", "", "( a )", "( s t )", "( x i )", "( θ (h) p )"]
+  lines.map(line => {
+    var pieces = line.split_text(separator).map(piece => copy piece)
+    if pieces.size > 1 {
+      edit word = pieces[pieces.size - 1]
+      word = "{choices[rng.below(6)]} {word} {choices[rng.below(6)]}"
+    }
+
+    pieces.join(separator)
+  })
+}
+
+fn affixed_table(table: Str, edit rng: random.Rng) -> Text {
+  lines = table.lines().map(line => copy line)
+  (lines[..1] + with_affixes(lines[1..], ",", edit rng)).join("\n")
+}
+
+// What each printed row of an alignment has without its gaps, once for each line that it cites.
+fn printed_words(printed: Str) -> List<(Int, Text)> {
+  printed.lines().filter(is_alignment_row).flat_map(row => {
+    (cells, some(cited)) = row.cut_text("(line") else panic("a row cites its lines")
+    word = cells.words()
+      .map(cell => cell.trim_prefix("[").trim_suffix("]"))
+      .filter(cell => cell != "-")
+      .join(" ")
+    numbers = cited.cut(')').0.words().filter_map(number => number.trim_suffix(",").to_int())
+    numbers.map(line => (line, copy word))
+  })
+}
+
+fn is_alignment_row(line: Str) -> Bool { line.starts_with("  ") and line.contains("(line") }
+
+test "marking affixes changes nothing but the alignments' rows, which show them" (seed: u64)
+    with scenarios {
+  set_time_limit(120s)
+  var rng = random.new(seed)
+  table = helpers.table_of(ragged_groups(seed))
+  settled = random_known(table, seed).lines()
+  marked = affixed_table(table, edit rng)
+  marked_settled = with_affixes(settled, ":", edit rng)
+  typed = words_of(marked).map(word => word.words().list().join(" "))
+  with_tool(() => {
+    expect run_knowing("count", marked, marked_settled) == run_knowing("count", table, settled)
+    by_hand = run_knowing("check", table, settled)
+    checked = run_knowing("check", marked, marked_settled)
+    expect checked.exit_code == by_hand.exit_code and checked.stderr == by_hand.stderr
+    expect checked.stdout.lines().filter(line => not is_alignment_row(line))
+      == by_hand.stdout.lines().filter(line => not is_alignment_row(line))
+    expect printed_words(checked.stdout).all(((line, word)) => typed[line - 2] == word)
+    expect printed_words(scenarios.run_command("align words classes").stdout).sorted()
+      == List.filled_by(typed.size, at => (at + 2, copy typed[at]))
+  })
+
+  expect aligned(marked).map(group => group.rows) == aligned(table).map(group => group.rows)
+}

@@ -76,7 +76,17 @@ with open("known", "w", encoding="utf-8") as file:
         _, language, word = rows[line - 1].split("\t")
         file.write(f"exception {language}: {word}\n")
 
-assert run("check --known known", 0).startswith("0 findings in 1,000 groups.")
+settled = run("check --known known", 0)
+assert settled.startswith("0 findings in 1,000 groups.")
+
+# The same list, with two affixes on every word.
+with open("words", "w", encoding="utf-8") as file:
+    file.write(rows[0])
+    for at, row in enumerate(rows[1:]):
+        group, language, word = row.split("\t")
+        file.write(f"\n{group}\t{language}\t( ʔ {VOWELS[at % 5]} ) {word} ( {CONSONANTS[at % 7]} )")
+
+assert run("check --known known", 0) == settled
 
 
 def write_with_pile(size):
