@@ -24,7 +24,36 @@ pub fn has_mark(written: Str) -> Bool { unicode.words(written).any(is_mark) }
 
 fn is_mark(spelling: Str) -> Bool { spelling is "(" | ")" }
 
+// From `start` to `end` there's at least one sound, and no mark.
+spec fn has_sounds_at(word: [Str], start: Int, end: Int) -> Bool {
+  0 <= start < end <= word.size and every at in start..end { word[at] != "(" and word[at] != ")" }
+}
+
+spec fn has_affix_at(word: [Str], start: Int, end: Int) -> Bool {
+  has_sounds_at(word, start + 1, end - 1) and word[start] == "(" and word[end - 1] == ")"
+}
+
+// On each side of these sounds, there's one affix or nothing.
+spec fn has_stem_at(word: [Str], start: Int, end: Int) -> Bool {
+  has_sounds_at(word, start, end)
+    and (start == 0 or has_affix_at(word, 0, start))
+    and (end == word.size or has_affix_at(word, end, word.size))
+}
+
 fn split(word: [Str]) -> Parts {
+  // Nothing that was typed is lost, and no badly marked word is taken.
+  claim if succeeds { result.prefix + result.stem + result.suffix == word }
+  claim if succeeds {
+    has_stem_at(word, result.prefix.size, word.size - result.suffix.size)
+  }
+
+  // Any well marked word is taken, and its stem is what deleting the affixes would leave.
+  claim every start: Size {
+    every end: Size {
+      if has_stem_at(word, start, end) { succeeds and result.stem == word[start..end] }
+    }
+  }
+
   start = if word.first() == "(" and word.find(")") is some(close) { close + 1 } else { 0 }
   rest = word[start..]
   end = if rest.last() == ")" and rest.find_last("(") is some(open) { open } else { rest.size }
