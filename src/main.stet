@@ -14,6 +14,8 @@ import ./word_list { WordList }
 
 // Finds words that break the regular sound correspondences between related languages.
 // WORDS is a CSV or tab-separated table with the columns group, language and sounds.
+// A word or an exception may mark an affix on each side of its stem, as in "( m u ) p a ( t i )",
+// with spaces around the marks. Only stems are compared.
 // CLASSES has a line such as "labial: p b f v" for each class of similar sounds.
 // The file for --known has lines such as "law Maori h ~ Samoan s" and "exception Maori: w a k a".
 data Options { command: Command }

@@ -42,3 +42,4 @@ done
 
 expect_exit 0 "$PROGRAM" --help
 expect_text out usage
+expect_text out '( m u ) p a ( t i )'
