@@ -380,3 +380,36 @@ test "a list is refused just if it has a pile, and the first is named" (seed: u6
     }
   })
 }
+
+const four_classes = "labial: p b f\ndental: t d s\nnasal: m n\nvowel: a e i o u\n"
+
+test "stems of one sound attest a final match" with scenarios {
+  groups: List<Text> = ["t o|t o", "s o|s o", "d o|d o", "o|u", "o|f u", "m o|m u"]
+  with_tool(() => {
+    write_file("classes", four_classes)
+    expect run_on_groups("check", groups) == CommandResult {
+      stdout: "0 findings in 6 groups. Sound matches: 6 well attested, 0 irregular, 5 with too little evidence to judge.\n",
+    }
+  })
+}
+
+test "a stem of one sound is an example against an initial match" with scenarios {
+  groups: List<Text> = ["a t|a t", "a n|a n", "a|a", "a p|e p"]
+  with_tool(() => {
+    write_file("classes", four_classes)
+    expect run_on_groups("check --examples 1", groups) == CommandResult {
+      exit_code: 1,
+      stdout: """
+        3: possible typing error in A (line 8) or B (line 9)
+          A  [a]  p   (line 8)
+          B  [e]  p   (line 9)
+          A a ~ B e (A initial)
+            is in 0 other groups, against 3 with a ~ a:
+              2  [a]  ~  [a]
+
+        1 finding in 4 groups. Sound matches: 3 well attested, 1 irregular, 3 with too little evidence to judge.
+
+        """,
+    }
+  })
+}
