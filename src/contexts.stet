@@ -65,6 +65,18 @@ pub proof fn a_frame_is_the_neighbors_classes(a: Match, b: Match, side: Side) {
       and a.halves[side].after?.class == b.halves[side].after?.class)
 }
 
+// These are the meanings of "initial", "final" and "medial". A stem of one sound has the first two.
+pub proof fn a_position_is_as_it_is_printed(a: Match, b: Match, side: Side) {
+  spec own = a.halves[side]
+  spec other = b.halves[side]
+  claim shares(a, b, in_word(side, position)) == match (own.before, own.after) {
+    (none, none) => other.before is none and other.after is none
+    (none, some(_)) => other.before is none
+    (some(_), none) => other.after is none
+    (some(_), some(_)) => other.before is not none and other.after is not none
+  }
+}
+
 pub proof fn anywhere_is_the_whole_list(a: Match, b: Match, side: Side) {
   claim shares(a, b, in_word(side, anywhere)) and shares(a, b, [anywhere; 2])
 }

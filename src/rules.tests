@@ -180,12 +180,22 @@ fn class_of(sound: Str) -> Str {
   helpers.classes.lines().first_where(line => line.words().has(sound)) else "#"
 }
 
+fn positions(one: Spot) -> List<Str> {
+  match (one.before == "#", one.after == "#") {
+    (true, true) => ["initial", "final"]
+    (true, false) => ["initial"]
+    (false, true) => ["final"]
+    (false, false) => ["medial"]
+  }
+}
+
 type Trait = frame | position | anywhere | sound_before | sound_after | class_before | class_after
 
+// True if `a` has this trait of `b`.
 fn have_in_common(a: Spot, b: Spot, shared: Trait) -> Bool {
   match shared {
     :frame => have_in_common(a, b, :class_before) and have_in_common(a, b, :class_after)
-    :position => (a.before == "#") == (b.before == "#") and (a.after == "#") == (b.after == "#")
+    :position => positions(b).all(position => positions(a).has(position))
     :anywhere => true
     :sound_before => a.before == b.before
     :sound_after => a.after == b.after
@@ -514,6 +524,55 @@ fn PlainLaw.covers(self, one: Sighting) -> Bool {
       one.words[side].starts_with(language)
         and conditions.all(condition => conditions_of(one.spots[side]).has(condition))
     }))
+}
+
+// Reads a conflict's heading, such as "A p ~ B f (A initial, before a; B final)".
+fn read_heading(heading: Str) -> PlainLaw {
+  (members, some(setting)) = heading.trim().cut_text(" (") else panic("a heading has a setting")
+  PlainLaw {
+    members: members.split_text(" ~ ").map(member => copy member),
+    setting: setting.trim_suffix(")").split_text("; ").filter_map(part => {
+      (language, conditions) = part.cut(' ')
+      (copy language, (try conditions).split_text(", ").map(condition => copy condition))
+    }),
+  }
+}
+
+// How many witnesses, apart from the subject's, have a sighting that this covers.
+fn PlainLaw.count_others(self, all: [Sighting], subject: Sighting) -> Int {
+  count_witnesses(all.filter(one => one.witness != subject.witness and @covers(one)))
+}
+
+test "a flag's support and its rival's are those of the setting as it's printed" (
+  seed: u64,
+  min_support: Support,
+) {
+  set_time_limit(120s)
+  table = helpers.table_of(ragged_groups(seed))
+  by_languages = language_pairs.map(languages => sightings(aligned(table), languages))
+  all = by_languages.flat_map(found => found)
+  regular = by_languages.flat_map(found => {
+    found.filter(one => not is_irregular(found, found, one, min_support))
+  })
+
+  for finding in printed_findings(table, min_support) {
+    lines = finding.lines()
+    for at, line in lines {
+      (_, some(rival_sounds)) = line.trim_suffix(":").cut_text(" with ") else continue
+      flagged = read_heading(lines[at - 1])
+      members = List.filled_by(2, side => {
+        "{flagged.members[side][..1]} {rival_sounds.split_text(" ~ ").list()[side]}"
+      })
+
+      subject = all.first_where(one => one.group == finding.cut(':').0 and flagged.covers(one))
+        else panic("a match is in its own setting")
+      support = flagged.count_others(all, subject)
+      rivals = PlainLaw { ..flagged, members }.count_others(regular, subject)
+      groups = support.with_noun("other group", "other groups")
+      expect line == "is in {groups}, against {rivals} with {rival_sounds}:"
+      expect support < min_support < rivals
+    }
+  }
 }
 
 data Outcome { flags: List<Flag>, summary: Text, warnings: List<Text> }
