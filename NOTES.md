@@ -20,6 +20,7 @@
 9. A word that I've named as an exception is never blamed or evidence, however often it's entered.
 10. Reordering or repeating the lines of the known file changes nothing on standard output.
 11. Marking an affix gives the same counts, verdicts and blame as deleting it by hand.
+12. The support that a flag gives is exactly that of the setting as it's printed.
 
 ## Other rules
 - Support in a match's own context always clears it. Support in a wider setting, such as "before a

@@ -87,8 +87,13 @@ pub proof fn same_neighbors_are_the_same_sounds(a: Match, b: Match) {
   }
 }
 
+// True if `b` is in the setting that this scope describes for `a`.
 fn Scope.joins(self, a: Half, b: Half) -> Bool {
-  @before.joins(a.before, b.before) and @after.joins(a.after, b.after)
+  // A bare "initial" or "final" asks nothing of the other side, so a stem of one sound is in both.
+  is_just_initial = @after == :presence and a.before is none and a.after is not none
+  is_just_final = @before == :presence and a.after is none and a.before is not none
+  (is_just_final or @before.joins(a.before, b.before))
+    and (is_just_initial or @after.joins(a.after, b.after))
 }
 
 fn Detail.joins(self, a: Phone?, b: Phone?) -> Bool {
