@@ -413,3 +413,24 @@ test "a stem of one sound is an example against an initial match" with scenarios
     }
   })
 }
+
+test "two words on two lines of a cell stop the run, at the row's first line" with scenarios {
+  before = helpers.table_of(p_to_f + ["p o"])
+  words = each("{before}3,B,\"f o\nb o\"\n", "{before}3,B,f o\rb o\n".replace(",", "\t"))
+  with_tool(() => {
+    write_file("words", words)
+    expect run_command("{each("check", "align", "count")} words classes") == CommandResult {
+      exit_code: 2,
+      stderr: "soundmatch: words:9: the word has a tab or a line break in it\n",
+    }
+  })
+}
+
+test "a tab or a line break around a word is ignored, and so is a tab in a class" with scenarios {
+  with_tool(() => {
+    write_file("classes", four_classes.replace("p b f", "p\tb\tf"))
+    expect run_on_groups("check", p_to_f + ["p o|\"\tf o\n\""]) == CommandResult {
+      stdout: "0 findings in 4 groups. Sound matches: 4 well attested, 0 irregular, 4 with too little evidence to judge.\n",
+    }
+  })
+}
