@@ -69,3 +69,23 @@ test "malformed CSV doesn't hide a bad mark above it, and otherwise comes first"
   expect parsed("{header}1,A,( a ) p\n1,B,\"p\n1,C,( p") fails BadLine { line: 3, .. }
   expect parsed("{header}1,A,\n1,B,\"p") fails BadLine { line: 3, .. }
 }
+
+// All that Unicode takes as space.
+const spaces: List<Text> = List
+    .filled_by(0x3001, code => "{Char.of(u32(code)) else panic("it's below the surrogates")}")
+    .filter(text => unicode.trim(text).is_empty())
+  + ["\r\n"]
+
+test "any space is ignored, but for a tab or a line break inside a word" {
+  space = each(spaces)
+  spellings = ["(", "a", ")", "p", "e", "(", "t", ")"]
+  at = each(0..=spellings.size)
+  padding = each("", " ")
+  word = "{spellings[..at].join(" ")}{padding}{space}{padding}{spellings[at..].join(" ")}"
+  text = "note,{header}\"x{space}y\",1,A,\"{word}\"\n"
+  if 0 < at < spellings.size and (space == "\t" or line_ends.has(space)) {
+    expect parsed(text) fails BadLine { line: 2, .. }
+  } else {
+    expect listed(text) == ["1/A/p.e/[2]"]
+  }
+}
