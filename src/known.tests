@@ -273,6 +273,7 @@ fn refusal(text: Str) -> Text {
 
 test refusal {
   "exception A: q"          => "none"
+  "exception A: p\ta"       => "none"
   "exceptions A: p"         => "1: expected a line that begins with \"law\" or \"exception\""
   "exception A p"           => "1: expected a language and a word, as in \"exception Maori: w a k a\""
   "exception : p"           => "1: the language is missing"

@@ -44,10 +44,20 @@ pub fn read_classes(text: Str) -> Inventory {
 
 // Only LF and CR LF end a line, so a file with other endings would be read as one long one.
 pub fn check_is_one_line(written: Str, line: Int) {
-  chars = unicode.trim(written).char_list()
-  if chars.any(c => c is '\r' | '\u{b}' | '\u{c}' | '\u{85}' | '\u{2028}' | '\u{2029}') {
+  if unicode.trim(written).char_list().any(is_line_break) {
     fail BadLine { line, message: "a line has to end with LF or CR LF" }
   }
+}
+
+// A tab or a line break in a cell is likely to be between two words, which would be read as one.
+pub fn check_is_one_word(written: Str, line: Int) {
+  if unicode.trim(written).char_list().any(c => c == '\t' or is_line_break(c)) {
+    fail BadLine { line, message: "the word has a tab or a line break in it" }
+  }
+}
+
+fn is_line_break(c: Char) -> Bool {
+  c is '\n' | '\r' | '\u{b}' | '\u{c}' | '\u{85}' | '\u{2028}' | '\u{2029}'
 }
 
 // Returns a name without the space around it, in the form that names are compared in.

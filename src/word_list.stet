@@ -55,6 +55,7 @@ pub fn read(text: Str, take inventory: Inventory) -> WordList {
 
     name = sounds.read_name(row.cells[group_at], "group", line)
     language = sounds.read_name(row.cells[language_at], "language", line)
+    sounds.check_is_one_word(row.cells[sounds_at], line)
     word = affixes.read_word(row.cells[sounds_at], line)
     stem = word.stem.map(each => inventory.sound(each))
     form = form_of(word.stem)
