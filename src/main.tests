@@ -434,3 +434,29 @@ test "a tab or a line break around a word is ignored, and so is a tab in a class
     }
   })
 }
+
+test "a slip in one of three equally long words is blamed on that word" with scenarios {
+  groups = ["a", "i", "u"].map(v => "b {v} s a b o|t {v} f a t o|b {v} s a b o")
+    + ["b e s a b n|t e f a t o|b e s a b o"]
+  with_tool(() => {
+    write_file("classes", four_classes)
+    expect run_on_groups("check --examples 1", groups) == CommandResult {
+      exit_code: 1,
+      stdout: """
+        3: possible typing error in A (line 11)
+          A  b  e  s  a  b  [-]  n   (line 11)
+          B  t  e  f  a  t   o   -   (line 12)
+          C  b  e  s  a  b   o   -   (line 13)
+          A - ~ B o (B final, after [dental])
+            is in 0 other groups, against 3 with o ~ o:
+              0  b a s a b [o]  ~  t a f a t [o]
+          A - ~ C o (C final, after [labial])
+            is in 0 other groups, against 3 with o ~ o:
+              0  b a s a b [o]  ~  b a s a b [o]
+
+        1 finding in 4 groups. Sound matches: 61 well attested, 2 irregular, 11 with too little evidence to judge.
+
+        """,
+    }
+  })
+}
