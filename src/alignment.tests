@@ -1,3 +1,6 @@
+import random
+import ./helpers
+
 fn words_of(texts: [Text]) -> List<List<Sound>> {
   var inventory = sounds.read_classes("""
     labial: p f
@@ -60,4 +63,27 @@ test "two words get the best score that any alignment has" (a: ShortWord, b: Sho
   }
 
   expect score == best_score(words[0], words[1])
+}
+
+// Each word's row, if the words are in the languages A, B and so on.
+fn rows_in_group(words: [Text]) -> List<Text> {
+  group = helpers.aligned(helpers.table_of([words.join("|")]))[0]
+  group.rows.map(row => row.map(cell => cell?.spelling else "-").join(" "))
+}
+
+test "a word has the same row whichever language has it, and however it's encoded" (seed: u64) {
+  var rng = random.new(seed)
+  spellings = ["p", "f", "t", "s", "a", "i", "\u{e9}"]
+  stems = List.filled_by(5, _ => {
+    List.filled_by(3 + rng.below(2), _ => spellings[rng.below(7)]).join(" ")
+  })
+
+  // Some of the languages have the same word.
+  var words = List.filled_by(2 + rng.below(5), _ => copy stems[rng.below(5)])
+  rows = rows_in_group(words)
+  row_of = Map.of_pairs(List.filled_by(words.size, at => (copy words[at], copy rows[at])))
+  rng.shuffle(edit words)
+  encoded = words.map(word => word.replace("\u{e9}", ["\u{e9}", "e\u{301}"][rng.below(2)]))
+  expect rows_in_group(encoded).map(row => row.replace("e\u{301}", "\u{e9}"))
+    == words.map(word => copy row_of[word])
 }
