@@ -26,8 +26,10 @@ fn align(words: [List<Sound>]) -> List<Row> {
   claim every at, word in words { without_gaps(result[at]) == word }
   claim every row in result { row.size == result[0].size }
 
-  // Longer words go first, since they lay out the most columns for the others.
-  order = words.sorted_indexes((a, b) => a.size > b.size)
+  // Longer words go first, since they lay out the most columns for the others. The spelling
+  // breaks a tie, since the words come in the order of their languages' names.
+  keys = words.map(word => (-word.size, word_list.form_of(word.map(sound => sound.spelling[..]))))
+  order = keys.sorted_indexes((a, b) => a < b)
   var rows = List.filled(words.size, Row()), placed = List<Row>()
   for rank, at in order {
     invariant placed.size == rank
