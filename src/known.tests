@@ -319,3 +319,45 @@ test "a condition of no such form is refused, wherever it stands" {
 
 expect setting_refusal("(A initial, B final)").ends_with("but found \"B final\"")
 expect refusal("law A p ~ B (initial)").ends_with("one sound, but found \"B (initial)\"")
+
+test "an exception doesn't get the correct words of its group flagged" with scenarios {
+  rows = "one,A,b a m e\none,C,t a m e\ntwo,A,b i m e\ntwo,C,t i m e\n"
+    + "three,A,b o m e\nthree,C,t o m e\nfour,A,b e m e\nfour,B,s i p o p a\nfour,C,t e m e\n"
+  with_tool(() => {
+    write_file("classes", "labial: p b f\ndental: t d s\nnasal: m n\nvowel: a e i o u\n")
+    expect run_knowing("check", rows, "exception B: s i p o p a\n") == CommandResult {
+      stdout: "0 findings in 4 groups. Sound matches: 13 well attested, 0 explained by laws, 0 irregular, 3 with too little evidence to judge.\n",
+    }
+  })
+}
+
+test "a slip's cause ignores a column that only an exception has" with scenarios {
+  rows = "1,A,p a\n1,C,f a\n2,A,p a t\n2,C,f a t\n3,A,p a s\n3,C,f a s\n"
+    + "odd,A,p o\nodd,B,a t p o\nodd,C,a o\n"
+  with_tool(() => {
+    expect run_knowing("check --examples 1", rows, "exception B: a t p o").stdout == """
+      odd: possible typing error in A (line 8) or C (line 10)
+        A  [-]  -  [p]  o   (line 8)
+        B   a   t   p   o   (line 9) exception
+        C  [a]  -  [-]  o   (line 10)
+        A - ~ C a (anywhere)
+          is in 0 other groups, against 3 with a ~ a:
+            1  p [a]  ~  f [a]
+        A p ~ C - (A initial, before [back])
+          is in 0 other groups, against 3 with p ~ f:
+            1  [p] a  ~  [f] a
+
+      1 finding in 4 groups. Sound matches: 6 well attested, 0 explained by laws, 2 irregular, 3 with too little evidence to judge.
+
+      """
+  })
+}
+
+test "an exception doesn't count toward its group's size" with scenarios {
+  rows = "1,A,p\n1,B,f\n2,A,t\n2,B,s\nboth,A,p\nboth,A,t\nboth,B,f\nboth,B,s\n"
+    + ["p", "f", "b"].map(word => "1,C,{word}\n2,C,{word}\n").join("")
+  with_tool(() => {
+    expect not run_knowing("count", rows, "").stdout.contains("p ~ s")
+    expect run_knowing("count", rows, "exception C: p\nexception C: f").stdout.contains("p ~ s")
+  })
+}
