@@ -103,7 +103,7 @@ data PlainGroup { name: Text, words: List<Text>, pairs: List<Pair> }
 
 const language_pairs: List<[Text; 2]> = [["A", "B"], ["A", "C"], ["B", "C"]]
 
-fn plain_group(group: AlignedGroup, languages: [Text; 2], exceptions: [Text]) -> PlainGroup {
+fn plain_group(group: AlignedGroup, languages: [Text; 2]) -> PlainGroup {
   rows = group.rows.map(row => row.map(cell => copy (cell?.spelling else "-")))
   words = List.filled_by(rows.size, at => {
     "{group.entries[at].language} {rows[at].filter(cell => cell != "-").join(" ")}"
@@ -112,7 +112,6 @@ fn plain_group(group: AlignedGroup, languages: [Text; 2], exceptions: [Text]) ->
   var pairs = List<Pair>()
   for a, first in words {
     for b, second in words {
-      if exceptions.has(first) or exceptions.has(second) { continue }
       if first.starts_with(languages[0]) and second.starts_with(languages[1]) {
         pairs.push(Pair { words: [first, second], rows: [rows[a], rows[b]] })
       }
@@ -145,12 +144,8 @@ fn PlainGroup.linked(self, groups: [PlainGroup]) -> List<PlainGroup> {
   }
 }
 
-fn sightings(
-  aligned_groups: [AlignedGroup],
-  languages: [Text; 2],
-  exceptions: [Text] = [],
-) -> List<Sighting> {
-  groups = aligned_groups.map(each => plain_group(each, languages, exceptions))
+fn sightings(aligned_groups: [AlignedGroup], languages: [Text; 2]) -> List<Sighting> {
+  groups = aligned_groups.map(each => plain_group(each, languages))
   var all = List<Sighting>()
   for group in by_precedence(groups) {
     earlier = group.pairs.flat_map(pair => all.filter(one => one.words == pair.words))
@@ -292,10 +287,10 @@ fn commonest(all: [Sighting], name: fn(Sighting) -> Text) -> List<(Text, List<Si
 }
 
 // The lines that `count` prints, without their padding.
-fn model_counts(table: Str, exceptions: [Text] = []) -> List<Text> {
+fn model_counts(table: Str) -> List<Text> {
   var lines = List<Text>()
   for languages in language_pairs {
-    all = sightings(aligned(table), languages, exceptions).filter(one => one.is_evidence)
+    all = sightings(aligned(table), languages).filter(one => one.is_evidence)
     if all.is_empty() { continue }
     lines.push(languages.join(" ~ "))
     for (sounds, alike) in commonest(all, one => "{one.spots[0].sound} ~ {one.spots[1].sound}") {
@@ -389,9 +384,9 @@ test "nor do copies of some of a ragged group's languages" (seed: u64) {
   expect flags(padded).filter(flag => flag.0.to_int() is not none) == flags(table)
 }
 
-fn model_mixtures(table: Str, exceptions: [Text] = []) -> List<Text> {
+fn model_mixtures(table: Str) -> List<Text> {
   names = language_pairs.flat_map(languages => {
-    groups = aligned(table).map(group => plain_group(group, languages, exceptions))
+    groups = aligned(table).map(group => plain_group(group, languages))
     groups.filter(group => group.is_mixture(groups)).map(group => group.name)
   })
 
@@ -497,6 +492,16 @@ fn words_of(table: Str) -> List<Text> {
   table.lines()[1..].map(row => row.split(',').list()[1..].join(" "))
 }
 
+// Deletes these words' rows. Blank lines keep the other rows where they were.
+fn without(table: Str, words: [Text]) -> Text {
+  var lines = table.lines()
+  for at, word in words_of(table) {
+    if words.has(word) { lines[at + 1] = "" }
+  }
+
+  lines.join("\n")
+}
+
 fn random_known(table: Str, seed: u64) -> PlainKnown {
   var rng = random.new(~seed)
   laws = List.filled_by(rng.below(30), _ => random_law(edit rng))
@@ -580,7 +585,7 @@ data Outcome { flags: List<Flag>, summary: Text, warnings: List<Text> }
 fn model_outcome(table: Str, settled: PlainKnown) -> Outcome {
   var flagged = List<Flag>(), attested = 0, explained = 0, undecided = 0, seen = List<Sighting>()
   for languages in language_pairs {
-    all = sightings(aligned(table), languages, settled.exceptions)
+    all = sightings(aligned(without(table, settled.exceptions)), languages)
     regular = all.filter(one => not is_irregular(all, all, one, 2))
     for one in all {
       same = all.filter(other => [0, 1].all(at => other.spots[at].sound == one.spots[at].sound))
@@ -645,14 +650,14 @@ test "with laws and exceptions, check and count agree with the model" (seed: u64
     expect checked.exit_code == if expected.flags.is_empty() { 0 } else { 1 }
     counted = run_knowing("count", table, settled.lines())
     expect counted.stdout.lines().map(line => line.words().list().join(" "))
-      == model_counts(table, settled.exceptions)
+      == model_counts(without(table, settled.exceptions))
     expect counted.stderr == checked.stderr
     warnings = checked.stderr.lines()
     idle = warnings.filter_map(line => line.strip_prefix("soundmatch: known:"))
     expect idle.map(line => copy line) == expected.warnings
     mixtures = warnings.filter_map(line => line.cut_text("since group ").1)
     expect mixtures.map(rest => copy rest.cut(' ').0).sorted()
-      == model_mixtures(table, settled.exceptions)
+      == model_mixtures(without(table, settled.exceptions))
   })
 }
 
@@ -790,4 +795,46 @@ test "marking affixes changes nothing but the alignments' rows, which show them"
   })
 
   expect aligned(marked).map(group => group.rows) == aligned(table).map(group => group.rows)
+}
+
+// What `check` printed, without the exceptions' rows, any unmarked gap or the number of groups.
+fn verdicts_in(printed: Str) -> List<Text> {
+  printed.lines().filter(line => not line.ends_with(" exception")).map(line => {
+    var words = line.words().list()
+    if is_alignment_row(line) { words.retain(word => word != "-") }
+    if line.contains("Sound matches:") { words.remove_range(2, 5) }
+    words.join(" ")
+  })
+}
+
+test "naming exceptions is the same as deleting their rows, but that findings show them" (seed: u64)
+    with scenarios {
+  set_time_limit(120s)
+  var rng = random.new(seed)
+
+  // Some groups get a word that's unrelated, and some have a copy that lacks it.
+  groups = ragged_groups(seed)
+  with_loans = groups.map(group => {
+    if rng.below(2) == 0 { "{group}|{random_ancestor(edit rng).join(" ")}" } else { group }
+  })
+
+  table = helpers.table_of(with_loans + groups[..3]).replace(",D,", ",AA,")
+  typed = words_of(table)
+  var settled = random_known(table, seed)
+  settled.exceptions.extend(typed.filter(word => word.starts_with("AA ")))
+
+  // A law's languages have to be in the list.
+  deleted = without(table, settled.exceptions) + "\nx,A,f\ny,B,f\nz,C,f\n"
+  laws = PlainKnown { ..settled, exceptions: [] }.lines()
+  with_tool(() => {
+    expect run_knowing("count", table, settled.lines()).stdout
+      == run_knowing("count", deleted, laws).stdout
+    printed = run_knowing("check", table, settled.lines()).stdout
+    expect verdicts_in(printed) == verdicts_in(run_knowing("check", deleted, laws).stdout)
+    for finding in printed.split_text("\n\n") {
+      rows = printed_words(finding)
+      expect rows.all(((line, word)) => typed[line - 2] == word)
+      expect rows.size == table.count("\n{finding.cut(':').0},")
+    }
+  })
 }
