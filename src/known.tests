@@ -253,6 +253,15 @@ test "languages and sounds may have a law's own punctuation in them" with scenar
   })
 }
 
+test "a setting isn't read as a sound, though a longer name could go before it" with scenarios {
+  rows = "1,A ~ B,t\n1,Old,a:\n1,Old a:,t\n"
+  with_tool(() => {
+    write_file("classes", "all: t a:")
+    result = run_knowing("check", rows, "law A ~ B t ~ Old a: (A ~ B final)")
+    expect result.stderr == "" and result.stdout.contains(" 1 explained by laws,")
+  })
+}
+
 test "a setting can't name one of three languages" with scenarios {
   rows = regular_in_three + "rare,A,p o\nrare,B,p o\nrare,C,b o\n"
   settled = "law A p ~ C b (A initial)\nlaw A p ~ B p ~ C b (A initial)\n"
