@@ -738,6 +738,23 @@ test "law before a heading covers its match, however names and sounds are spelle
   }
 }
 
+test "a heading is read as it was meant, for every two odd names and each odd sound" {
+  rows = odd_languages.map(language => "1\t{language}\t{odd_sounds.join(" ")}\n").join("")
+  list = word_list.read("group\tlanguage\tsounds\n{rows}", sounds.read_classes(""))
+  first = each(odd_languages)
+  for second in odd_languages.filter(language => language != first) {
+    for leader in [first, second] {
+      headings = odd_sounds.map(sound => "law {first} {sound} ~ {second} {sound} ({leader} final)")
+      for at, law in known.read(headings.join("\n"), list).laws {
+        phone = list.groups[0].entries[0].sounds[at].phone
+        expect law.sounds.keys() == [first, second]
+        expect law.sounds.all((_, sound) => sound == phone)
+        expect law.setting.size == 1 and law.setting[0].language == leader
+      }
+    }
+  }
+}
+
 // Gives some of the lines' words a prefix or a suffix. A word runs from `separator` to the end of
 // its line. No class has x.
 fn with_affixes(lines: [Text], separator: Str, edit rng: random.Rng) -> List<Text> {
