@@ -86,8 +86,13 @@ fn Reader.exception(self, text: Str) -> Exception {
 fn Reader.law(edit self, text: Str) -> Law {
   var phones = Map<Text, Phone?>(), rest = text
   loop {
-    (language, from_sound) =
-      cut_name(rest, @languages, begins_with_sound) else fail @bad_member(rest.cut_text(" ~ ").0)
+    // If no name lets the law go on, any that has a sound will do for reporting the mistake.
+    led = cut_name(
+      rest,
+      @languages,
+      next => begins_with_sound(next) and @can_follow_sound(cut_word(next).1),
+    ) else cut_name(rest, @languages, begins_with_sound)
+    (language, from_sound) = led else fail @bad_member(rest.cut_text(" ~ ").0)
     if phones.has(language) { fail @mistake("the law has {language} twice") }
     (spelling, after) = cut_word(from_sound)
     phones[language] = if spelling == sounds.gap { none } else { @phone(spelling) }
@@ -110,6 +115,17 @@ fn begins_with_sound(text: Str) -> Bool {
     and not spelling.is_empty()
     and not is_setting
     and (after.is_empty() or after.starts_with("(") or cut_word(after).0 == "~")
+}
+
+// True if this is the end of a law, or begins with a ~ and a language, or begins as a setting does.
+fn Reader.can_follow_sound(self, text: Str) -> Bool {
+  if cut_word(text) is ("~", next) {
+    return cut_name(next, @languages, begins_with_sound) is not none
+  }
+
+  setting = text.trim_suffix(")").strip_prefix("(") else return text.is_empty()
+  begins_with_condition(setting)
+    or cut_name(unicode.trim(setting), @languages, begins_with_condition) is not none
 }
 
 fn Reader.bad_member(self, member: Str) -> BadLine {
