@@ -21,6 +21,7 @@
 10. Reordering or repeating the lines of the known file changes nothing on standard output.
 11. Marking an affix gives the same counts, verdicts and blame as deleting it by hand.
 12. The support that a flag gives is exactly that of the setting as it's printed.
+13. Naming an exception gives the same counts, verdicts, blame and causes as deleting its rows.
 
 ## Other rules
 - Support in a match's own context always clears it. Support in a wider setting, such as "before a
@@ -46,6 +47,7 @@
   the order is by their words and their names.
 - Alignments keep vowels and consonants apart, unless a class has both. Vowels are known by their
   IPA letters.
+- In a finding, exceptions are fitted in after the group's other words, and may add columns.
 - Entries that are tied for blame in a column are all named in one finding, joined by "or", unless
   one is at fault in another match.
 - It suggests a borrowing if an irregular match has the same sound on both sides, or if the word is

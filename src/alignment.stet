@@ -8,44 +8,80 @@ pub type Row = List<Sound?>
 
 spec fn without_gaps(row: [Sound?]) -> [Sound] { row.filter_map(cell => cell) }
 
-// There's a row for each entry.
-pub data AlignedGroup { name: Text, entries: List<Entry>, rows: List<Row> }
+pub data AlignedGroup {
+  name: Text,
+  entries: List<Entry>,
+  rows: List<Row>,  // There's one for each entry.
+  exceptions: List<Entry>,
+  shown_rows: List<Row>,  // The same rows, widened to fit the exceptions' rows, which follow them.
+}
 
 pub fn align_group(group: Group) -> AlignedGroup {
   claim result.entries == group.entries and result.rows.size == group.entries.size
   claim every at, entry in group.entries { without_gaps(result.rows[at]) == entry.sounds }
   claim every row in result.rows { row.size == result.rows[0].size }
 
+  // What's shown has every sound too, including the exceptions'.
+  spec shown = group.entries + group.exceptions
+  claim result.exceptions == group.exceptions and result.shown_rows.size == shown.size
+  claim every at, entry in shown { without_gaps(result.shown_rows[at]) == entry.sounds }
+  claim every row in result.shown_rows { row.size == result.shown_rows[0].size }
+
   rows = align(group.entries.map(entry => entry.sounds))
-  AlignedGroup { name: group.name, entries: group.entries, rows }
+  shown_rows = align(group.exceptions.map(entry => entry.sounds), above: rows)
+  AlignedGroup {
+    name: group.name,
+    entries: group.entries,
+    rows,
+    exceptions: group.exceptions,
+    shown_rows,
+  }
 }
 
-// Returns a row for each word, in the same order.
-fn align(words: [List<Sound>]) -> List<Row> {
-  claim result.size == words.size
-  claim every at, word in words { without_gaps(result[at]) == word }
+pub proof fn exceptions_move_no_sound(a: Group, b: Group) {
+  require a.entries == b.entries
+  claim align_group(a).rows == align_group(b).rows
+}
+
+// Where each column of `rows` is in `shown_rows`.
+pub fn AlignedGroup.shown_columns(self) -> List<Size> {
+  List
+    .filled_by(@shown_rows[0].size, column => Size(column))
+    .filter(column => @shown_rows[..@rows.size].any(row => row[column] is not none))
+}
+
+// Returns the rows `above`, with any columns that the words add, and then a row for each word.
+fn align(words: [List<Sound>], above: [Row] = []) -> List<Row> {
+  proved require every row in above { row.size == above[0].size }
+  claim result.size == above.size + words.size
+  claim every at, row in above { without_gaps(result[at]) == without_gaps(row) }
+  claim every at, word in words { without_gaps(result[above.size + at]) == word }
   claim every row in result { row.size == result[0].size }
 
   // Longer words go first, since they lay out the most columns for the others. The spelling
   // breaks a tie, since the words come in the order of their languages' names.
   keys = words.map(word => (-word.size, word_list.form_of(word.map(sound => sound.spelling[..]))))
   order = keys.sorted_indexes((a, b) => a < b)
-  var rows = List.filled(words.size, Row()), placed = List<Row>()
+  var rows = List.filled(words.size, Row()), placed = above.list()
   for rank, at in order {
-    invariant placed.size == rank
-    invariant every done, row in placed { without_gaps(row) == words[order[done]] }
+    invariant placed.size == above.size + rank
+    invariant every kept, row in above { without_gaps(placed[kept]) == without_gaps(row) }
+    invariant every done in 0..rank {
+      without_gaps(placed[above.size + done]) == words[order[done]]
+    }
 
     placed = with_word(placed, words[at])
   }
 
   for rank, at in order {
-    invariant every done in 0..rank { rows[order[done]] == placed[done] }
+    invariant every done in 0..rank { rows[order[done]] == placed[above.size + done] }
 
-    rows[at] = placed[rank]
+    rows[at] = placed[above.size + rank]
   }
 
   prove every at in 0..words.size { order.has(at) and rows[at].size == placed[0].size }
-  rows
+  placed.truncate(above.size)
+  placed + rows
 }
 
 // What the next column holds when a word is added to some rows.

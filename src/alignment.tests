@@ -87,3 +87,16 @@ test "a word has the same row whichever language has it, and however it's encode
   expect rows_in_group(encoded).map(row => row.replace("e\u{301}", "\u{e9}"))
     == words.map(word => copy row_of[word])
 }
+
+test "the other words are shown as they're compared, but for the exceptions' own columns" (
+  letters: List<ShortWord>,
+) {
+  words = letters.map(word => word.map(letter => copy letter.name).join(" "))
+  var list = helpers.list_of([words.join("/")])
+  list.set_aside_exceptions(Set.of(list.words().keys().filter(word => word.1.has('x'))))
+  for group in list.groups.map(align_group) {
+    for at, row in group.rows {
+      expect group.shown_columns().map(column => group.shown_rows[at][column]) == row
+    }
+  }
+}

@@ -41,12 +41,10 @@ spec fn times_reported(findings: [Finding], clash: Clash) -> Int {
   findings.sum(finding => finding.clashes.count_of(clash))
 }
 
-// Neither word is an exception, and no law covers the match.
+// Both words are among the entries, so neither is an exception, and no law covers the match.
 spec fn is_unsettled(one: Match, groups: [AlignedGroup], stated: [Law]) -> Bool {
   groups.get(one.group)?.entries.get(one.halves[0].entry) is some(first)
     and groups.get(one.group)?.entries.get(one.halves[1].entry) is some(second)
-    and not first.is_exception
-    and not second.is_exception
     and not is_covered(stated, one, (first.language, second.language))
 }
 

@@ -342,19 +342,19 @@ test "an exception doesn't get the correct words of its group flagged" with scen
 
 test "a slip's cause ignores a column that only an exception has" with scenarios {
   rows = "1,A,p a\n1,C,f a\n2,A,p a t\n2,C,f a t\n3,A,p a s\n3,C,f a s\n"
-    + "odd,A,p o\nodd,B,a t p o\nodd,C,a o\n"
+    + "odd,A,p o\nodd,B,p s a o\nodd,C,a o\n"
   with_tool(() => {
-    expect run_knowing("check --examples 1", rows, "exception B: a t p o").stdout == """
+    expect run_knowing("check --examples 1", rows, "exception B: p s a o").stdout == """
       odd: possible typing error in A (line 8) or C (line 10)
-        A  [-]  -  [p]  o   (line 8)
-        B   a   t   p   o   (line 9) exception
-        C  [a]  -  [-]  o   (line 10)
-        A - ~ C a (anywhere)
-          is in 0 other groups, against 3 with a ~ a:
-            1  p [a]  ~  f [a]
+        A  [p]  -  [-]  o   (line 8)
+        B   p   s   a   o   (line 9) exception
+        C  [-]  -  [a]  o   (line 10)
         A p ~ C - (A initial, before [back])
           is in 0 other groups, against 3 with p ~ f:
             1  [p] a  ~  [f] a
+        A - ~ C a (anywhere)
+          is in 0 other groups, against 3 with a ~ a:
+            1  p [a]  ~  f [a]
 
       1 finding in 4 groups. Sound matches: 6 well attested, 0 explained by laws, 2 irregular, 3 with too little evidence to judge.
 
@@ -368,5 +368,14 @@ test "an exception doesn't count toward its group's size" with scenarios {
   with_tool(() => {
     expect not run_knowing("count", rows, "").stdout.contains("p ~ s")
     expect run_knowing("count", rows, "exception C: p\nexception C: f").stdout.contains("p ~ s")
+  })
+}
+
+test "a group that has only exceptions has nothing to check" with scenarios {
+  with_tool(() => {
+    expect run_knowing("check", "1,A,p a\n1,B,t\n", "exception A: p a\nexception B: t")
+      == CommandResult {
+        stdout: "0 findings in 1 group. Sound matches: 0 well attested, 0 explained by laws, 0 irregular, 0 with too little evidence to judge.\n",
+      }
   })
 }

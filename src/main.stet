@@ -66,7 +66,7 @@ fn load_to_compare(words: cli.File, classes: cli.File, known_file: cli.File?) ->
   list.check_has_no_pile() catch BadLine(e) { fail trouble_at(words, e) }
   file = known_file else return (list, Known {})
   settled = known.read(read_text(file), list) catch BadLine(e) { fail trouble_at(file, e) }
-  list.mark_exceptions(Set.of(settled.exceptions.map(exception => exception.word)))
+  list.set_aside_exceptions(Set.of(settled.exceptions.map(exception => exception.word)))
   (list, settled)
 }
 
@@ -77,7 +77,8 @@ fn warn_of_idle_lines(known_file: cli.File?, settled: Known, list: WordList, use
 
 fn warn_of_mixtures(words: cli.File, lexicon: matches.Lexicon) {
   for mixture in lexicon.mixtures() {
-    line = word_list.first_line(lexicon.groups[mixture.group].entries)
+    group = lexicon.groups[mixture.group]
+    line = word_list.first_line(group.entries + group.exceptions)
     warn(words, line, report.mixture(mixture, lexicon.groups))
   }
 }

@@ -37,32 +37,25 @@ pub type Comparison {
 pub type Lexicon {
   pub readonly groups: [AlignedGroup],
   // For each language, the groups that it's in, by precedence, with its entries in each.
-  // Exceptions are left out.
   entries: Map<Text, Map<Size, List<Size>>>,
 }
-  claim lists_no_exception(@entries, @groups)
+  claim lists_own_words(@entries, @groups)
 
-// The entry is a word of this language, and isn't an exception.
-spec fn is_ordinary(groups: [AlignedGroup], group: Size, entry: Size, language: Str) -> Bool {
-  groups.get(group)?.entries.get(entry) is some(found)
-    and found.language == language
-    and not found.is_exception
+spec fn is_word_of(groups: [AlignedGroup], group: Size, entry: Size, language: Str) -> Bool {
+  groups.get(group)?.entries.get(entry) is some(found) and found.language == language
 }
 
-spec fn lists_no_exception(
-  entries: Map<Text, Map<Size, List<Size>>>,
-  groups: [AlignedGroup],
-) -> Bool {
+spec fn lists_own_words(entries: Map<Text, Map<Size, List<Size>>>, groups: [AlignedGroup]) -> Bool {
   every language, by_group in entries {
     every group, listed in by_group {
-      every entry in listed { is_ordinary(groups, group, entry, language) }
+      every entry in listed { is_word_of(groups, group, entry, language) }
     }
   }
 }
 
 spec fn Lexicon.can_pair(self, group: Size, entries: (Size, Size), languages: Languages) -> Bool {
-  is_ordinary(@groups, group, entries.0, languages.0)
-    and is_ordinary(@groups, group, entries.1, languages.1)
+  is_word_of(@groups, group, entries.0, languages.0)
+    and is_word_of(@groups, group, entries.1, languages.1)
 }
 
 pub fn Lexicon.new(groups: [AlignedGroup]) -> Lexicon {
@@ -71,7 +64,6 @@ pub fn Lexicon.new(groups: [AlignedGroup]) -> Lexicon {
   var entries = Map<Text, Map<Size, List<Size>>>()
   for group in by_precedence(groups) {
     for at, entry in groups[group].entries {
-      if entry.is_exception { continue }
       entries.get_or_insert(entry.language, Map()).get_or_insert(group, []).push(at)
     }
   }
@@ -95,7 +87,6 @@ pub fn Lexicon.language_pairs(self) -> List<Languages> {
   for group in @groups {
     for first in group.entries {
       for second in group.entries {
-        if first.is_exception or second.is_exception { continue }
         if first.language < second.language { found.add((first.language[..], second.language[..])) }
       }
     }
@@ -180,7 +171,7 @@ fn Lexicon.has_variants(self, language: Str) -> Bool {
 }
 
 pub fn Lexicon.compare(self, languages: Languages) -> Comparison {
-  // No match has an exception in it, so none is blamed or evidence.
+  // Each match is between two of its group's entries, so no exception is blamed or evidence.
   claim result.languages == languages
   claim every one in result.matches + result.repeats {
     @can_pair(one.group, (one.halves[0].entry, one.halves[1].entry), languages)

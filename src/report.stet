@@ -15,19 +15,23 @@ pub fn alignments(groups: [AlignedGroup]) -> Text {
 // Marks the suspects' cells in `columns`. A stem has a row for each way that it's affixed, so that
 // every sound that was typed is shown.
 fn alignment_table(group: AlignedGroup, suspects: [Size], columns: [Size]) -> Text {
-  has_prefixes = group.entries.any(entry => entry.sources.any(source => source.prefix != ""))
-  has_suffixes = group.entries.any(entry => entry.sources.any(source => source.suffix != ""))
+  entries = group.entries + group.exceptions
+  places = group.shown_columns()
+  marked_columns = columns.map(column => places[column])
+  has_prefixes = entries.any(entry => entry.sources.any(source => source.prefix != ""))
+  has_suffixes = entries.any(entry => entry.sources.any(source => source.suffix != ""))
   var table = List<List<Text>>()
-  for at, entry in group.entries {
+  for at in entries.sorted_indexes((a, b) => a.word() < b.word()) {
+    entry = entries[at]
     var stem = List<Text>()
-    for column, cell in group.rows[at] {
-      text = marked(cell, suspects.has(at) and columns.has(column))
+    for column, cell in group.shown_rows[at] {
+      text = marked(cell, suspects.has(at) and marked_columns.has(column))
 
       // The space keeps the other sounds of a column in line with one that's in brackets.
-      stem.push(if columns.has(column) and not suspects.has(at) { " {text}" } else { text })
+      stem.push(if marked_columns.has(column) and not suspects.has(at) { " {text}" } else { text })
     }
 
-    remark = if entry.is_exception { " exception" } else { "" }
+    remark = if at >= group.entries.size { " exception" } else { "" }
     by_affixes =
       entry.sources.group_by(source => (unicode.nfc(source.prefix), unicode.nfc(source.suffix)))
     for _, sources in by_affixes {

@@ -623,7 +623,7 @@ fn model_outcome(table: Str, settled: PlainKnown) -> Outcome {
 fn flags_knowing(table: Str, settled: PlainKnown) -> List<Flag> {
   var list = word_list.read(table, sounds.read_classes(helpers.classes))
   stated = known.read(settled.lines().join("\n"), list)
-  list.mark_exceptions(Set.of(stated.exceptions.map(exception => exception.word)))
+  list.set_aside_exceptions(Set.of(stated.exceptions.map(exception => exception.word)))
   groups = list.groups.map(alignment.align_group)
   flags_in(findings.review(groups, 2, 1, stated.laws), groups)
 }

@@ -10,7 +10,6 @@ pub data Entry {
   sounds: List<Sound>,
   form: Text,  // The sounds in a standard spelling, which is the same for duplicates.
   sources: List<Source>,
-  is_exception: Bool = false,  // It's aligned with its group, but forms no word pairs.
 }
 
 // A row that has an entry's stem. Its affixes have their marks, and are only kept to be shown.
@@ -24,7 +23,8 @@ pub fn Entry.word(self) -> Word { (@language, @form) }
 pub fn form_of(spellings: [Str]) -> Text { spellings.map(unicode.nfc).join(" ") }
 
 // The entries are sorted by language and form, so that nothing depends on the order of the rows.
-pub data Group { name: Text, entries: List<Entry> }
+// Exceptions are kept apart from them, only to be shown.
+pub data Group { name: Text, entries: List<Entry>, exceptions: List<Entry> = [] }
 
 // The groups are in the order of their first rows.
 pub data WordList { inventory: Inventory, groups: List<Group> }
@@ -132,18 +132,23 @@ pub fn WordList.unclassified(self) -> List<(Int, Text)> {
 }
 
 pub fn WordList.words(self) -> Set<Word> {
-  Set.of(@groups.flat_map(group => group.entries.map(entry => entry.word())))
+  Set.of(@groups.flat_map(group => (group.entries + group.exceptions).map(entry => entry.word())))
 }
 
-pub fn WordList.mark_exceptions(edit self, words: Set<Word>) {
-  claim every group in @groups {
-    every entry in group.entries {
-      entry.is_exception == words.has((entry.language, entry.form))
-    }
+pub fn WordList.set_aside_exceptions(edit self, words: Set<Word>) {
+  // The entries that are left are just those that deleting the words would leave.
+  spec before = old @groups
+  claim @groups.size == before.size
+  claim every at, group in before {
+    @groups[at].entries
+        == group.entries.filter(entry => not words.has((entry.language, entry.form)))
+      and @groups[at].exceptions
+        == group.entries.filter(entry => words.has((entry.language, entry.form)))
   }
 
   for edit group in @groups {
-    for edit entry in group.entries { entry.is_exception = words.has(entry.word()) }
+    group.exceptions = group.entries.filter(entry => words.has(entry.word()))
+    group.entries.retain(entry => not words.has(entry.word()))
   }
 }
 
