@@ -460,3 +460,48 @@ test "a slip in one of three equally long words is blamed on that word" with sce
     }
   })
 }
+
+test "a tie between two entries that each have another slip names them both" with scenarios {
+  groups = ["a", "i", "u"].map(v => "p {v} n|p {v} n|p {v} n")
+    + ["t e|t e", "t i|t i", "t u|t u", "b o n t|p o m d|p o n t"]
+  with_tool(() => {
+    write_file("classes", four_classes)
+    expect run_on_groups("check --examples 1", groups) == CommandResult {
+      exit_code: 1,
+      stdout: """
+        6: possible typing error in A (line 17)
+          A  [b]  o  n  t   (line 17)
+          B   p   o  m  d   (line 18)
+          C   p   o  n  t   (line 19)
+          A b ~ B p (B initial, before [vowel])
+            is in 0 other groups, against 3 with p ~ p:
+              0  [p] a n  ~  [p] a n
+          A b ~ C p (C initial, before [vowel])
+            is in 0 other groups, against 3 with p ~ p:
+              0  [p] a n  ~  [p] a n
+
+        6: possible typing error in B (line 18)
+          A  b  o   n   t   (line 17)
+          B  p  o  [m]  d   (line 18)
+          C  p  o   n   t   (line 19)
+          A n ~ B m (anywhere)
+            is in 0 other groups, against 3 with n ~ n:
+              0  p a [n]  ~  p a [n]
+          B m ~ C n (anywhere)
+            is in 0 other groups, against 3 with n ~ n:
+              0  p a [n]  ~  p a [n]
+
+        6: possible typing error in A (line 17) or B (line 18)
+          A  b  o  n  [t]   (line 17)
+          B  p  o  m  [d]   (line 18)
+          C  p  o  n   t    (line 19)
+          A t ~ B d (anywhere)
+            is in 0 other groups, against 3 with t ~ t:
+              3  [t] e  ~  [t] e
+
+        3 findings in 7 groups. Sound matches: 23 well attested, 5 irregular, 17 with too little evidence to judge.
+
+        """,
+    }
+  })
+}
