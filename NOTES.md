@@ -22,6 +22,8 @@
 11. Marking an affix gives the same counts, verdicts and blame as deleting it by hand.
 12. The support that a flag gives is exactly that of the setting as it's printed.
 13. Naming an exception gives the same counts, verdicts, blame and causes as deleting its rows.
+14. Renaming a language never changes which sounds are lined up, or who is blamed for the same
+    irregular matches.
 
 ## Other rules
 - Support in a match's own context always clears it. Support in a wider setting, such as "before a
@@ -48,10 +50,9 @@
 - Alignments keep vowels and consonants apart, unless a class has both. Vowels are known by their
   IPA letters.
 - In a finding, exceptions are fitted in after the group's other words, and may add columns.
-- Entries that are tied for blame in a column are all named in one finding, joined by "or", unless
-  one is at fault in another match.
+- Entries that are tied for blame in a column are all named in one finding, joined by "or".
 - It suggests a borrowing if an irregular match has the same sound on both sides, or if the word is
-  irregular in several places. Otherwise it suggests a typing error.
+  irregular in several places. Otherwise it suggests a typing error. Only the finding's own matches count.
 - It shows a column's three strongest conflicts in full, and only names the rest.
 - In a law, `~` has space on both sides, and a setting has space before it. Space is optional around
   a setting's commas and semicolons, inside its parentheses and around an exception's colon.

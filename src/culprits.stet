@@ -24,11 +24,12 @@ pub fn culprits_of(irregular: [Match], entries: [Entry]) -> Map<Match, Size> {
     left.retain(one => not cells(one).any(cell => worst.has(cell)))
   }
 
-  // In a tie, an entry that's at fault in another match is taken to be at fault here too.
+  // A tie goes to an entry that's at fault in another match, unless its opponent is too.
   known = Set.of(culprits.values())
   for one in irregular {
-    for cell in cells(one) {
-      if known.has(cell.entry) and not culprits.has(one) { culprits[one] = cell.entry }
+    [first, second] = cells(one)
+    if not culprits.has(one) and known.has(first.entry) != known.has(second.entry) {
+      culprits[one] = if known.has(first.entry) { first.entry } else { second.entry }
     }
   }
 

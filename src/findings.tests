@@ -72,21 +72,18 @@ fn unchanged_onsets() -> List<Text> {
 }
 
 // The languages with the same onset are a side. Each entry outside the largest side is blamed by
-// itself, and if several sides are the largest, one finding names all of their entries.
+// itself, and if several sides are equally large, one finding names all of their entries.
 fn expect_smaller_sides_blamed(onsets: [Onset], group: Str) {
   groups = helpers.aligned(helpers.table_of([copy group] + unchanged_onsets()))
-  most = onsets.map(onset => onsets.count(other => other == onset)).max()
-  largest = Onset.all.filter(onset => onsets.count(other => other == onset) == most)
+  sizes = Onset.all.map(onset => onsets.count(other => other == onset))
   var expected = List<List<Size>>(), tied = List<Size>()
   for at, entry in groups[0].entries {
-    if largest.any(onset => entry.form.starts_with(onset.name)) {
-      tied.push(at)
-    } else {
-      expected.push([at])
-    }
+    size = onsets.count(onset => entry.form.starts_with(onset.name))
+    if size != sizes.max() { expected.push([at]) }
+    if sizes.count(other => other == size) > 1 { tied.push(at) }
   }
 
-  if largest.size > 1 { expected.push(tied) }
+  if not tied.is_empty() { expected.push(tied) }
   expect review(groups, 2, 1).findings.map(finding => finding.suspects).sorted()
     == expected.sorted()
 }
