@@ -132,7 +132,9 @@ pub fn WordList.unclassified(self) -> List<(Int, Text)> {
 }
 
 pub fn WordList.words(self) -> Set<Word> {
-  Set.of(@groups.flat_map(group => (group.entries + group.exceptions).map(entry => entry.word())))
+  Set.of(@groups.flat_map(group => {
+    group.entries.map(entry => entry.word()) + group.exceptions.map(entry => entry.word())
+  }))
 }
 
 pub fn WordList.set_aside_exceptions(edit self, words: Set<Word>) {
