@@ -1,9 +1,12 @@
 # Notes
 
 ## Open questions about the spec
-- Should alignments leave affixes out? The ticket on affixes has every command ignore them, but
-  SPEC.md and rule 1 say that an alignment gives back all the sounds that I typed. So alignments
-  show them, in `align` and in findings, though nothing is lined up with them.
+- If two equally large groups repeat a pair of words, should the languages' names still help to decide
+  which is the evidence? Their words are compared in the order of those names. So if the two groups
+  line the pair up differently, renaming a language can change a count or a verdict, though it changes
+  no alignment. The same order picks the examples that are shown.
+- Should the summary's number of groups leave out a group that has only exceptions? It's counted now,
+  as a group of one word is, since rule 13's "counts" are taken to be those of matches.
 
 ## Rules that must always hold
 1. Taking the gaps out of an alignment gives back exactly the sounds that I typed.
@@ -50,9 +53,11 @@
 - Alignments keep vowels and consonants apart, unless a class has both. Vowels are known by their
   IPA letters.
 - In a finding, exceptions are fitted in after the group's other words, and may add columns.
-- Entries that are tied for blame in a column are all named in one finding, joined by "or".
+- Entries that are tied for blame in a column are all named in one finding, joined by "or". So two
+  words with different slips in one column can each have a finding, and share a third.
 - It suggests a borrowing if an irregular match has the same sound on both sides, or if the word is
-  irregular in several places. Otherwise it suggests a typing error. Only the finding's own matches count.
+  irregular in several places. Otherwise it suggests a typing error. Each finding's cause goes by its
+  own matches.
 - It shows a column's three strongest conflicts in full, and only names the rest.
 - In a law, `~` has space on both sides, and a setting has space before it. Space is optional around
   a setting's commas and semicolons, inside its parentheses and around an exception's colon.
