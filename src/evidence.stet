@@ -470,10 +470,12 @@ proof fn other_witnesses_are_other_groups(
   require evidence.is_right(ruling.verdict, ruling.subject, ignored, min_support)
   claim if ruling.verdict is :irregular(conflicts) { cite_other_groups(conflicts, ruling.subject) }
 
+  // A group has one witness, so an example with another witness isn't from the subject's group.
   prove every a in evidence.all {
     a.group != ruling.subject.group or a.witness == ruling.subject.witness
   }
 
+  // For the same reason, no two examples are from one group.
   prove every a in evidence.all {
     every b in evidence.all { a.group != b.group or a.witness == b.witness }
   }
