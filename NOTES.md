@@ -1,37 +1,28 @@
 # Notes
 
-## Open questions about the spec
-- If two equally large groups repeat a pair of words, should the languages' names still help to decide
-  which is the evidence? Their words are compared in the order of those names. So if the two groups
-  line the pair up differently, renaming a language can change a count or a verdict, though it changes
-  no alignment. The same order picks the examples that are shown.
-- Should the summary's number of groups leave out a group that has only exceptions? It's counted now,
-  as a group of one word is, since rule 13's "counts" are taken to be those of matches.
-
 ## Rules that must always hold
 1. Taking the gaps out of an alignment gives back exactly the sounds that I typed.
-2. No group is support or a regular example for itself, or for one that it's linked to.
+2. No group is support or a regular example for itself, or for one that it's linked to. Groups that
+   aren't linked always count separately.
 3. Entering a word twice adds no support. Copying some or all of one group's rows into a new group,
    any number of times, changes no count and no finding of the original groups, though examples may
-   be cited from a copy. That holds with `--known` too.
+   be cited from a copy.
 4. A correspondence that's well attested in a context is never flagged in that context.
-5. Every flag comes with real, regular examples that it conflicts with, and a lone match that breaks
-   a regular pattern is flagged, unless a law covers it.
-6. The order of my rows doesn't change what's flagged.
-7. Groups that aren't linked always count separately.
+5. A lone match that breaks a regular pattern is flagged, unless a law covers it.
+6. Every flag comes with real, regular examples that it conflicts with, and the support that it gives
+   is exactly that of the setting as it's printed.
+7. The order of my rows doesn't change what's flagged. Reordering or repeating the lines of the known
+   file changes nothing on standard output.
 8. A match that a law covers is never flagged, and a law changes the verdict on no other match.
-9. A word that I've named as an exception is never blamed or evidence, however often it's entered.
-10. Reordering or repeating the lines of the known file changes nothing on standard output.
-11. Marking an affix gives the same counts, verdicts and blame as deleting it by hand.
-12. The support that a flag gives is exactly that of the setting as it's printed.
-13. Naming an exception gives the same counts, verdicts, blame and causes as deleting its rows.
-14. Renaming a language never changes which sounds are lined up, or who is blamed for the same
+9. Naming a word as an exception gives the same counts of matches, verdicts, blame and causes as
+   deleting its rows. So it's never blamed or evidence, however often it's entered.
+10. Marking an affix gives the same counts, verdicts and blame as deleting it by hand.
+11. Renaming a language never changes which sounds are lined up, or who is blamed for the same
     irregular matches.
 
 ## Other rules
-- Support in a match's own context always clears it. Support in a wider setting, such as "before a
-  vowel", clears it too, unless it's rare in a narrower part of that setting which has a regular
-  pattern of its own.
+- Support in a setting that's wider than a match's context, such as "before a vowel", clears the
+  match, unless it's rare in a narrower part of that setting which has a regular pattern of its own.
 - A rare match that nothing conflicts with isn't listed. The summary counts it as having too little
   evidence.
 - The summary counts the matches of every group, so a copy adds to its numbers.
@@ -46,10 +37,9 @@
 - A language may have several words in a group. They aren't compared with each other.
 - If several groups have more than 20 different words of a language, the refusal names the first in
   the file, at its first line, and its first such language by name.
-- Of groups that repeat a pair of words, the largest one's alignment is the evidence. All are checked.
 - The words of pairs that a group repeats from groups that go before it are no evidence when paired
-  crosswise, there or in a later group, but those pairs are checked. Larger groups go first, and then
-  the order is by their words and their names.
+  crosswise, there or in a later group, but those pairs are checked.
+- Groups that have the very same words go in the order of their names.
 - Alignments keep vowels and consonants apart, unless a class has both. Vowels are known by their
   IPA letters.
 - In a finding, exceptions are fitted in after the group's other words, and may add columns.
