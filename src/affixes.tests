@@ -1,5 +1,5 @@
-import server/scenarios { CommandResult, run_command, write_file }
-import ./main
+import server/scenarios { CommandResult }
+import ./helpers { classes, header, p_to_f_rows, run_knowing, run_on, with_tool }
 
 // The three parts between bars, or why the word is refused.
 fn reading(written: Str) -> Text {
@@ -45,20 +45,10 @@ test "of all the words of up to eight marks and sounds, just those of four shape
   }
 }
 
-fn with_tool(scene: fn()) {
-  classes = "labial: p b f\ndental: t d\nnasal: m n\nvowel: a e i o u\n"
-  scenarios.run(main.main, autostart: false, files: [("classes", classes)], scene)
-}
-
-fn run_on(command: Str, rows: Str) -> CommandResult {
-  write_file("words", "group,language,sounds\n{rows}")
-  run_command("{command} words classes")
-}
-
 test "a stem's edges are initial and final" with scenarios {
   rows = "one,A,( m u ) p a\none,B,f a ( t i )\n"
-  with_tool(() => {
-    expect run_on("count", rows) == CommandResult {
+  with_tool(classes, () => {
+    expect run_on("count", header + rows) == CommandResult {
       stdout: """
         A ~ B
           a ~ a in 1 group
@@ -77,8 +67,8 @@ test "a stem's edges are initial and final" with scenarios {
 test "groups are linked by their stems" with scenarios {
   rows = "one,A,p a\none,B,f a\ntwo,A,p a ( n i )\ntwo,B,( m u ) f a ( t i )\n"
     + "three,A,( m u ) p i\nthree,B,f i\n"
-  with_tool(() => {
-    expect run_on("count", rows) == CommandResult {
+  with_tool(classes, () => {
+    expect run_on("count", header + rows) == CommandResult {
       stdout: """
         A ~ B
           p ~ f in 2 groups
@@ -100,8 +90,8 @@ test "groups are linked by their stems" with scenarios {
 test "an ending isn't flagged as lost sounds" with scenarios {
   rows = "one,A,p a t a\none,B,f a t a\ntwo,A,p a n a\ntwo,B,f a n a\n"
     + "three,A,p a m a\nthree,B,f a m a\nfour,A,p a d a\nfour,B,f a d a ( t a )\n"
-  with_tool(() => {
-    expect run_on("check", rows) == CommandResult {
+  with_tool(classes, () => {
+    expect run_on("check", header + rows) == CommandResult {
       stdout: """
         0 findings in 4 groups. Sound matches: 12 well attested, 0 irregular, 4 with too little evidence to judge.
 
@@ -113,8 +103,8 @@ test "an ending isn't flagged as lost sounds" with scenarios {
 test "stems are support and examples" with scenarios {
   rows = "one,A,p a\none,B,f a\ntwo,A,( m u ) p e\ntwo,B,f e\n"
     + "three,A,p i\nthree,B,( t a ) f i ( n a )\nfour,A,p o\nfour,B,b o\n"
-  with_tool(() => {
-    expect run_on("check --examples 1", rows) == CommandResult {
+  with_tool(classes, () => {
+    expect run_on("check --examples 1", header + rows) == CommandResult {
       exit_code: 1,
       stdout: """
         four: possible typing error in A (line 8) or B (line 9)
@@ -133,8 +123,8 @@ test "stems are support and examples" with scenarios {
 
 test "a spelling with parentheses in it is a sound" with scenarios {
   rows = "one,A,p a (h)\none,B,f a\n"
-  with_tool(() => {
-    expect run_on("align", rows) == CommandResult {
+  with_tool(classes, () => {
+    expect run_on("align", header + rows) == CommandResult {
       stdout: """
         one
           A  p  a  (h)   (line 2)
@@ -148,13 +138,14 @@ test "a spelling with parentheses in it is a sound" with scenarios {
 
 test "the first line with a bad mark stops the run" with scenarios {
   command = each("align", "check", "count")
-  with_tool(() => {
-    expect run_on(command, "one,A,p a\none,B,f ( u m ) a\ntwo,A,p i ( t a\n") == CommandResult {
-      exit_code: 2,
-      stderr: "soundmatch: words:3: an affix is in the middle of the stem\n",
-    }
+  with_tool(classes, () => {
+    expect run_on(command, "{header}one,A,p a\none,B,f ( u m ) a\ntwo,A,p i ( t a\n")
+      == CommandResult {
+        exit_code: 2,
+        stderr: "soundmatch: words:3: an affix is in the middle of the stem\n",
+      }
 
-    expect run_on(command, "one,A,( p a )\none,B,f a\n")
+    expect run_on(command, "{header}one,A,( p a )\none,B,f a\n")
       == CommandResult { exit_code: 2, stderr: "soundmatch: words:2: the word has no stem\n" }
   })
 }
@@ -162,8 +153,8 @@ test "the first line with a bad mark stops the run" with scenarios {
 test "align shows each affix beside its stem, with no gap and no warning" with scenarios {
   rows = "1,A,( f a ʔ a ) m a t e\n1,B,m a t ( e\u{301} )\n1,B,m a t\n1,B,m a t (  \u{e9} )\n"
     + "2,A,p a\n2,B,f a\n"
-  with_tool(() => {
-    expect run_on("align", rows) == CommandResult {
+  with_tool(classes, () => {
+    expect run_on("align", header + rows) == CommandResult {
       stdout: """
         1
           A  ( f a ʔ a )  m  a  t  e          (line 2)
@@ -182,8 +173,8 @@ test "align shows each affix beside its stem, with no gap and no warning" with s
 test "a finding blames a stem once, and shows it with each of its affixes" with scenarios {
   rows = "1,A,( m u ) p a\n1,B,f a\n2,A,p e\n2,B,f e\n3,A,p i\n3,B,f i\n"
     + "4,A,p o\n4,B,( m u ) b o\n4,B,b o ( t i )\n"
-  with_tool(() => {
-    expect run_on("check --examples 1", rows).stdout == """
+  with_tool(classes, () => {
+    expect run_on("check --examples 1", header + rows).stdout == """
       4: possible typing error in A (line 8) or B (lines 9, 10)
         A           [p]  o            (line 8)
         B  ( m u )  [b]  o            (line 9)
@@ -201,20 +192,19 @@ test "a finding blames a stem once, and shows it with each of its affixes" with 
 test "the limit of 20 counts stems" with scenarios {
   rows = List.filled_by(21, at => "1,A,p ({" a".repeat(at + 1)} )\n").join("")
   command = each("check", "count")
-  with_tool(() => {
-    expect run_on(command, rows).exit_code == 0
-    expect run_on(command, rows.replace(" )", "").replace("p (", "( p )")).stderr
+  with_tool(classes, () => {
+    expect run_on(command, header + rows).exit_code == 0
+    expect run_on(command, header + rows.replace(" )", "").replace("p (", "( p )")).stderr
       .contains("21 different words of A")
   })
 }
 
 test "laws and exceptions go by stems" with scenarios {
-  rows = "one,A,p a\none,B,f a\ntwo,A,p e\ntwo,B,f e\nthree,A,p i\nthree,B,f i\n"
-    + "four,A,( m u ) p o\nfour,B,( m u ) b o\nfive,A,p u\nfive,B,p u ( n a )\n"
+  rows = p_to_f_rows + "four,A,( m u ) p o\nfour,B,( m u ) b o\nfive,A,p u\nfive,B,p u ( n a )\n"
   word = each("( t a ) p u", "p u", "p u ( n a )")
-  with_tool(() => {
-    write_file("known", "law A p ~ B b (initial)\nexception B: {word}\n")
-    expect run_on("check --known known", rows) == CommandResult {
+  settled = "law A p ~ B b (initial)\nexception B: {word}\n"
+  with_tool(classes, () => {
+    expect run_knowing("check", header + rows, settled) == CommandResult {
       stdout: "0 findings in 5 groups. Sound matches: 3 well attested, 1 explained by laws, 0 irregular, 4 with too little evidence to judge.\n",
     }
   })
@@ -222,18 +212,17 @@ test "laws and exceptions go by stems" with scenarios {
 
 test "a bad mark in an exception stops the run" with scenarios {
   word = each("p ( a", "( ( a ) ) p", "( ) p", "( p )", "p ( a ) p", "p ( a ) ( a )")
-  with_tool(() => {
-    write_file("known", "exception A:( a ) p\nexception A: {word} # )\nlaw\n")
-    expect run_on("{each("check", "count")} --known known", "1,A,p\n1,B,f\n")
+  settled = "exception A:( a ) p\nexception A: {word} # )\nlaw\n"
+  with_tool(classes, () => {
+    expect run_knowing(each("check", "count"), "{header}1,A,p\n1,B,f\n", settled)
       == CommandResult { exit_code: 2, stderr: "soundmatch: known:2: {reading(word)}\n" }
   })
 }
 
 test "a lone parenthesis is still a sound in a class or a law" with scenarios {
-  with_tool(() => {
-    write_file("classes", "odd: ) p ( f\n")
-    write_file("known", "law A p ~ B f ~ C )\nlaw A ( ~ B ) (after (, before ))\n")
-    result = run_on("check --known known", "1,A,( a ) p\n1,B,f\n1,C,f\n")
+  settled = "law A p ~ B f ~ C )\nlaw A ( ~ B ) (after (, before ))\n"
+  with_tool("odd: ) p ( f\n", () => {
+    result = run_knowing("check", "{header}1,A,( a ) p\n1,B,f\n1,C,f\n", settled)
     expect result.stdout.contains(" 1 explained by laws,")
     expect result.stderr == "soundmatch: known:2: warning: this law covers no match\n"
   })

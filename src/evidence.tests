@@ -1,4 +1,4 @@
-import ./helpers
+import ./helpers { p_to_f }
 
 // Lists the irregular matches between A and B, as "GROUP:COLUMN".
 fn flagged(groups: [Text], min_support: MinSupport = 2) -> List<Text> {
@@ -12,7 +12,6 @@ fn flagged(groups: [Text], min_support: MinSupport = 2) -> List<Text> {
   flags.sorted()
 }
 
-const p_to_f: List<Text> = ["p a|f a", "p e|f e", "p i|f i"]
 const t_to_th: List<Text> = ["t a|θ a", "t e|θ e", "t i|θ i", "t u|θ u"]
 
 test "an exception to a regular pattern is flagged" {

@@ -1,31 +1,20 @@
 // These tests run the real main with --known.
 import server/scenarios { CommandResult, run_command, write_file }
-import ./helpers
-import ./main
+import ./helpers { four_classes, header, p_to_f_rows, run_knowing, with_tool }
 
-fn with_tool(scene: fn()) {
-  classes = "labial: p f b\ndental: t s\nfront: e i\nback: a o u\n"
-  scenarios.run(main.main, autostart: false, files: [("classes", classes)], scene)
-}
-
-fn run_knowing(command: Str, rows: Str, settled: Str) -> CommandResult {
-  write_file("words", "group,language,sounds\n{rows}")
-  write_file("known", settled)
-  run_command("{command} words classes --known known")
-}
-
-const regular_in_two = "one,A,p a\none,B,f a\ntwo,A,p e\ntwo,B,f e\nthree,A,p i\nthree,B,f i\n"
+// Two classes of vowels give a law's setting something to tell apart.
+const front_and_back = "labial: p f b\ndental: t s\nfront: e i\nback: a o u\n"
 
 const regular_in_three: Text = "one,A,p a\none,B,p a\none,C,f a\ntwo,A,p e\ntwo,B,p e\ntwo,C,f e\n"
   + "three,A,p i\nthree,B,p i\nthree,C,f i\n"
 
 test "an exception is neither blamed nor support, in any group that has it" with scenarios {
-  rows = regular_in_two
+  rows = p_to_f_rows
     + "loan1,A,p o\nloan1,B,p o\nloan2,A,p u\nloan2,B,p u\n"
     + "loan3,A,p o t\nloan3,B,p o t\ncopy,A,p o\ncopy,B,p o\n"
   settled = "exception B: p o\n"
-  with_tool(() => {
-    expect run_knowing("check --examples 1", rows, settled) == CommandResult {
+  with_tool(front_and_back, () => {
+    expect run_knowing("check --examples 1", header + rows, settled) == CommandResult {
       exit_code: 1,
       stdout: """
         loan2: possible borrowing in A (line 10) or B (line 11)
@@ -52,8 +41,8 @@ test "an exception is neither blamed nor support, in any group that has it" with
 test "an exception's row is marked, and the rest of its group is checked" with scenarios {
   rows = regular_in_three + "odd,A,p o\nodd,B,b o\nodd,C,p o\n"
   settled = "exception C: p o\nexception C: p u\n"
-  with_tool(() => {
-    expect run_knowing("check --examples 1", rows, settled) == CommandResult {
+  with_tool(front_and_back, () => {
+    expect run_knowing("check --examples 1", header + rows, settled) == CommandResult {
       exit_code: 1,
       stdout: """
         odd: possible typing error in A (line 11) or B (line 12)
@@ -74,18 +63,18 @@ test "an exception's row is marked, and the rest of its group is checked" with s
 
 test "an exception links no groups, and makes no mixture" with scenarios {
   rows = "1,A,p a\n1,B,f a\n2,A,p a\n2,B,f e\n2,B,f i\nboth,A,p a\nboth,B,f a\nboth,B,f e\n"
-  with_tool(() => {
-    linked = run_knowing("count", rows, "")
+  with_tool(front_and_back, () => {
+    linked = run_knowing("count", header + rows, "")
     expect linked.stdout.contains("p ~ f in 1 group") and linked.stderr.contains("miscounted")
-    apart = run_knowing("count", rows, "exception B: f e")
+    apart = run_knowing("count", header + rows, "exception B: f e")
     expect apart.stdout.contains("p ~ f in 2 groups") and apart.stderr == ""
   })
 }
 
 test "an exception counts toward the limit of 20" with scenarios {
   rows = List.filled_by(21, size => "1,A,p{" a".repeat(size)}\n").join("")
-  with_tool(() => {
-    result = run_knowing(each("check", "count"), rows, "exception A: p a")
+  with_tool(front_and_back, () => {
+    result = run_knowing(each("check", "count"), header + rows, "exception A: p a")
     expect result.exit_code == 2 and result.stderr.contains("21 different words of A")
   })
 }
@@ -97,15 +86,14 @@ test "an exception is found whatever its colons, spaces, accents and comments" w
     "\u{feff}# loans\r\n\r\n exception\tA: Caf\u{e9} (old) :a:\u{a0} e\u{301}# from: B\r\n",
   )
 
-  with_tool(() => {
-    write_file("classes", "all: p a: \u{e9}")
-    expect run_knowing("count", rows, settled) == CommandResult {}
+  with_tool("all: p a: \u{e9}", () => {
+    expect run_knowing("count", header + rows, settled) == CommandResult {}
   })
 }
 
 test "align doesn't take --known, and the others need a file that they can read" with scenarios {
-  with_tool(() => {
-    aligned = run_knowing("align", regular_in_two, "")
+  with_tool(front_and_back, () => {
+    aligned = run_knowing("align", header + p_to_f_rows, "")
     expect aligned.exit_code == 2 and aligned.stdout == ""
     expect run_command("{each("check", "count")} words classes --known x")
       == CommandResult { exit_code: 2, stderr: "soundmatch: x: no such file or folder\n" }
@@ -115,8 +103,8 @@ test "align doesn't take --known, and the others need a file that they can read"
 test "a law explains a match only between its own languages" with scenarios {
   rows = regular_in_three + "rare,A,p o\nrare,B,p o\nrare,C,b o\n"
   settled = "law A p ~ C b\n"
-  with_tool(() => {
-    expect run_knowing("check --examples 1", rows, settled) == CommandResult {
+  with_tool(front_and_back, () => {
+    expect run_knowing("check --examples 1", header + rows, settled) == CommandResult {
       exit_code: 1,
       stdout: """
         rare: possible typing error in B (line 12) or C (line 13)
@@ -137,8 +125,8 @@ test "a law explains a match only between its own languages" with scenarios {
 test "count ignores laws, and leaves out two languages that have no pair left" with scenarios {
   rows = "one,A,p a\none,B,f a\none,B,b a\ntwo,A,p a\ntwo,B,p a\ntwo,B,b a\ntwo,C,t a\n"
   settled = "law A p ~ B f\nexception B: b a\nexception C: t a\n"
-  with_tool(() => {
-    expect run_knowing("count", rows, settled) == CommandResult {
+  with_tool(front_and_back, () => {
+    expect run_knowing("count", header + rows, settled) == CommandResult {
       stdout: """
         A ~ B
           a ~ a in 2 groups
@@ -160,8 +148,8 @@ test "count ignores laws, and leaves out two languages that have no pair left" w
 test "the first bad line is reported, and nothing is printed" with scenarios {
   rows = regular_in_three + "rare,A,p o\nrare,B,p o\nrare,C,b o\n"
   settled = "law A p ~ C b\n# next\nexception D: p o\nlaw A p\n"
-  with_tool(() => {
-    expect run_knowing("check --examples 1", rows, settled) == CommandResult {
+  with_tool(front_and_back, () => {
+    expect run_knowing("check --examples 1", header + rows, settled) == CommandResult {
       exit_code: 2,
       stderr: "soundmatch: known:3: the language D isn't in the word list\n",
     }
@@ -169,7 +157,7 @@ test "the first bad line is reported, and nothing is printed" with scenarios {
 }
 
 test "both commands warn of each line that has no effect, in order" with scenarios {
-  rows = regular_in_two + "loan,A,t a\nloan,B,t a\n"
+  rows = p_to_f_rows + "loan,A,t a\nloan,B,t a\n"
   settled = """
     law A p ~ B f    # All of its matches are well attested.
     law B f ~ A p
@@ -180,8 +168,8 @@ test "both commands warn of each line that has no effect, in order" with scenari
     law A f ~ B p
     """
 
-  with_tool(() => {
-    result = run_knowing(each("check", "count"), rows, settled)
+  with_tool(front_and_back, () => {
+    result = run_knowing(each("check", "count"), header + rows, settled)
     expect result.exit_code == 0 and result.stdout != ""
     expect result.stderr.lines() == [
       "soundmatch: known:3: warning: this exception names no word",
@@ -195,24 +183,25 @@ test "both commands warn of each line that has no effect, in order" with scenari
 test "a law that only covers a pair that isn't evidence gets no warning" with scenarios {
   rows = "1,A,p\n1,B,f\n2,A,t\n2,B,s\nboth,A,p\nboth,A,t\nboth,B,f\nboth,B,s\n"
     + ["p", "f", "b"].map(word => "1,C,{word}\n2,C,{word}\n").join("")
-  with_tool(() => {
-    expect not run_knowing("count", rows, "").stdout.contains("p ~ s")
-    expect not run_knowing(each("check", "count"), rows, "law A p ~ B s").stderr.contains("known:")
+  with_tool(front_and_back, () => {
+    expect not run_knowing("count", header + rows, "").stdout.contains("p ~ s")
+    expect not run_knowing(each("check", "count"), header + rows, "law A p ~ B s").stderr
+      .contains("known:")
   })
 }
 
 test "a sound that the other files lack isn't a gap, and the rest of its law holds" with scenarios {
-  with_tool(() => {
-    result = run_knowing("check", "1,A,p a\n1,B,f a\n1,C,a\n", "law A p ~ B f ~ C q")
+  with_tool(front_and_back, () => {
+    result = run_knowing("check", "{header}1,A,p a\n1,B,f a\n1,C,a\n", "law A p ~ B f ~ C q")
     expect result.stdout.contains(" 1 explained by laws,") and result.stderr == ""
   })
 }
 
 test "a law explains a match only in its setting" with scenarios {
-  rows = regular_in_two + "back,A,p o\nback,B,b o\nfront,A,p e t\nfront,B,b e t\n"
+  rows = p_to_f_rows + "back,A,p o\nback,B,b o\nfront,A,p e t\nfront,B,b e t\n"
   settled = "law B b ~ A p (A initial, before [back])\nlaw A b ~ B p\n"
-  with_tool(() => {
-    expect run_knowing("check --examples 1", rows, settled) == CommandResult {
+  with_tool(front_and_back, () => {
+    expect run_knowing("check --examples 1", header + rows, settled) == CommandResult {
       exit_code: 1,
       stdout: """
         front: possible typing error in A (line 10) or B (line 11)
@@ -242,9 +231,8 @@ test "languages and sounds may have a law's own punctuation in them" with scenar
     law Old Coast o~ ~ Coast (North) o~ (Coast (North) initial; Old Coast before p)  # rare
     """
 
-  with_tool(() => {
-    write_file("classes", "labial: p f b\ndental: t s\nfront: e i\nback: a o~ u:\n")
-    expect run_knowing("check --examples 1", rows, settled) == CommandResult {
+  with_tool(front_and_back.replace("o u", "o~ u:"), () => {
+    expect run_knowing("check --examples 1", header + rows, settled) == CommandResult {
       stdout: """
         0 findings in 4 groups. Sound matches: 10 well attested, 3 explained by laws, 0 irregular, 14 with too little evidence to judge.
 
@@ -255,9 +243,8 @@ test "languages and sounds may have a law's own punctuation in them" with scenar
 
 test "a setting isn't read as a sound, though a longer name could go before it" with scenarios {
   rows = "1,A ~ B,t\n1,Old,a:\n1,Old a:,t\n"
-  with_tool(() => {
-    write_file("classes", "all: t a:")
-    result = run_knowing("check", rows, "law A ~ B t ~ Old a: (A ~ B final)")
+  with_tool("all: t a:", () => {
+    result = run_knowing("check", header + rows, "law A ~ B t ~ Old a: (A ~ B final)")
     expect result.stderr == "" and result.stdout.contains(" 1 explained by laws,")
   })
 }
@@ -265,8 +252,8 @@ test "a setting isn't read as a sound, though a longer name could go before it" 
 test "a setting can't name one of three languages" with scenarios {
   rows = regular_in_three + "rare,A,p o\nrare,B,p o\nrare,C,b o\n"
   settled = "law A p ~ C b (A initial)\nlaw A p ~ B p ~ C b (A initial)\n"
-  with_tool(() => {
-    expect run_knowing("count", rows, settled) == CommandResult {
+  with_tool(front_and_back, () => {
+    expect run_knowing("count", header + rows, settled) == CommandResult {
       exit_code: 2,
       stderr: "soundmatch: known:2: the setting names A, but the law has more than two languages\n",
     }
@@ -332,9 +319,8 @@ expect refusal("law A p ~ B (initial)").ends_with("one sound, but found \"B (ini
 test "an exception doesn't get the correct words of its group flagged" with scenarios {
   rows = "one,A,b a m e\none,C,t a m e\ntwo,A,b i m e\ntwo,C,t i m e\n"
     + "three,A,b o m e\nthree,C,t o m e\nfour,A,b e m e\nfour,B,s i p o p a\nfour,C,t e m e\n"
-  with_tool(() => {
-    write_file("classes", "labial: p b f\ndental: t d s\nnasal: m n\nvowel: a e i o u\n")
-    expect run_knowing("check", rows, "exception B: s i p o p a\n") == CommandResult {
+  with_tool("labial: p b f\ndental: t d s\nnasal: m n\nvowel: a e i o u\n", () => {
+    expect run_knowing("check", header + rows, "exception B: s i p o p a\n") == CommandResult {
       stdout: "0 findings in 4 groups. Sound matches: 13 well attested, 0 explained by laws, 0 irregular, 3 with too little evidence to judge.\n",
     }
   })
@@ -343,8 +329,8 @@ test "an exception doesn't get the correct words of its group flagged" with scen
 test "a slip's cause ignores a column that only an exception has" with scenarios {
   rows = "1,A,p a\n1,C,f a\n2,A,p a t\n2,C,f a t\n3,A,p a s\n3,C,f a s\n"
     + "odd,A,p o\nodd,B,p s a o\nodd,C,a o\n"
-  with_tool(() => {
-    expect run_knowing("check --examples 1", rows, "exception B: p s a o").stdout == """
+  with_tool(front_and_back, () => {
+    expect run_knowing("check --examples 1", header + rows, "exception B: p s a o").stdout == """
       odd: possible typing error in A (line 8) or C (line 10)
         A  [p]  -  [-]  o   (line 8)
         B   p   s   a   o   (line 9) exception
@@ -365,15 +351,16 @@ test "a slip's cause ignores a column that only an exception has" with scenarios
 test "an exception doesn't count toward its group's size" with scenarios {
   rows = "1,A,p\n1,B,f\n2,A,t\n2,B,s\nboth,A,p\nboth,A,t\nboth,B,f\nboth,B,s\n"
     + ["p", "f", "b"].map(word => "1,C,{word}\n2,C,{word}\n").join("")
-  with_tool(() => {
-    expect not run_knowing("count", rows, "").stdout.contains("p ~ s")
-    expect run_knowing("count", rows, "exception C: p\nexception C: f").stdout.contains("p ~ s")
+  with_tool(front_and_back, () => {
+    expect not run_knowing("count", header + rows, "").stdout.contains("p ~ s")
+    expect run_knowing("count", header + rows, "exception C: p\nexception C: f").stdout
+      .contains("p ~ s")
   })
 }
 
 test "a group that has only exceptions has nothing to check" with scenarios {
-  with_tool(() => {
-    expect run_knowing("check", "1,A,p a\n1,B,t\n", "exception A: p a\nexception B: t")
+  with_tool(front_and_back, () => {
+    expect run_knowing("check", "{header}1,A,p a\n1,B,t\n", "exception A: p a\nexception B: t")
       == CommandResult {
         stdout: "0 findings in 1 group. Sound matches: 0 well attested, 0 explained by laws, 0 irregular, 0 with too little evidence to judge.\n",
       }

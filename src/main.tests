@@ -1,29 +1,13 @@
 // These tests run the real main on a simulated machine.
 import random
 import server/scenarios { CommandResult, run_command, write_file }
-import ./helpers { classes }
-
-// Runs a command on a word list with these rows.
-fn run_on(command: Str, rows: Str) -> CommandResult {
-  write_file("words", "group,language,sounds\n{rows}")
-  run_command("{command} words classes")
-}
-
-// The same, for groups as `helpers.table_of` takes them.
-fn run_on_groups(command: Str, groups: [Text]) -> CommandResult {
-  write_file("words", helpers.table_of(groups))
-  run_command("{command} words classes")
-}
-
-fn with_tool(scene: fn()) {
-  scenarios.run(main, autostart: false, files: [("classes", classes)], scene)
-}
+import ./helpers { classes, four_classes, header, p_to_f, run_on, run_on_groups, with_tool }
 
 test "align prints each group, with its sounds as they were typed" with scenarios {
-  with_tool(() => {
+  with_tool(classes, () => {
     result = run_on(
       "align",
-      "tooth,Latin,d e n t\nme,Latin,m e\u{304}\ntooth,English,t u θ\ntooth,Latin,d e n t",
+      "{header}tooth,Latin,d e n t\nme,Latin,m e\u{304}\ntooth,English,t u θ\ntooth,Latin,d e n t",
     )
     expect result.exit_code == 0
     expect result.stderr == "soundmatch: words:3: warning: \u{113} is in no class\n"
@@ -40,19 +24,19 @@ test "align prints each group, with its sounds as they were typed" with scenario
 }
 
 test "a file that can't be used is named, with the line at fault" with scenarios {
-  with_tool(() => {
-    expect run_on("align", "1,A,p\n1,B,")
+  with_tool(classes, () => {
+    expect run_on("align", "{header}1,A,p\n1,B,")
       == CommandResult { exit_code: 2, stderr: "soundmatch: words:3: there are no sounds\n" }
     expect run_command("align x classes")
       == CommandResult { exit_code: 2, stderr: "soundmatch: x: no such file or folder\n" }
     write_file("classes", "a: p\nb: p")
-    expect run_on("align", "")
+    expect run_on("align", header)
       == CommandResult { exit_code: 2, stderr: "soundmatch: classes:2: p is already in [a]\n" }
   })
 }
 
 test "count gives groups, not occurrences or duplicates" with scenarios {
-  with_tool(() => {
+  with_tool(classes, () => {
     expect run_on_groups("count", ["p a p a|f a f", "p a|f a", "p a|f a"]) == CommandResult {
       stdout: """
         A ~ B
@@ -77,7 +61,7 @@ test "count gives groups, not occurrences or duplicates" with scenarios {
 }
 
 test "count takes groups that repeat a word pair as one, even in their other words" with scenarios {
-  with_tool(() => {
+  with_tool(classes, () => {
     printed = run_on_groups("count", ["p a/p e|f a", "p a/p i|f a"]).stdout
     expect printed.contains("  p ~ f in 1 group\n")
   })
@@ -86,7 +70,7 @@ test "count takes groups that repeat a word pair as one, even in their other wor
 const regular: List<Text> = ["p a|f a|b a", "p e|f e|b e", "p i n|f i n|b i n"]
 
 test "check shows an odd entry beside the regular examples, and exits with 1" with scenarios {
-  with_tool(() => {
+  with_tool(classes, () => {
     expect run_on_groups("check --examples 2", regular + ["p o|o|b o"]) == CommandResult {
       exit_code: 1,
       stdout: """
@@ -111,7 +95,7 @@ test "check shows an odd entry beside the regular examples, and exits with 1" wi
 }
 
 test "check exits with 0 if nothing is irregular" with scenarios {
-  with_tool(() => {
+  with_tool(classes, () => {
     expect run_on_groups("check", []) == CommandResult {
       stdout: "0 findings in 0 groups. Sound matches: 0 well attested, 0 irregular, 0 with too little evidence to judge.\n",
     }
@@ -133,15 +117,15 @@ test "past three clashes in a column, the rest are only named" with scenarios {
     }
   }
 
-  with_tool(() => {
-    printed = run_on("check", rows).stdout
+  with_tool(classes, () => {
+    printed = run_on("check", header + rows).stdout
     expect printed.count("against 3 with p ~ p") == 3
     expect printed.contains("  Also irregular: A g ~ E p, A g ~ F p\n")
   })
 }
 
 test "a pattern from elsewhere in the word is shown, with its gaps" with scenarios {
-  with_tool(() => {
+  with_tool(classes, () => {
     expect run_on_groups("check", ["p a|a", "p e|e", "p i|i", "o p|o g"]).stdout == """
       3: possible typing error in A (line 8) or B (line 9)
         A  o  [p]   (line 8)
@@ -159,7 +143,7 @@ test "a pattern from elsewhere in the word is shown, with its gaps" with scenari
 }
 
 test "an extra sound comes with examples, though none says what should be there" with scenarios {
-  with_tool(() => {
+  with_tool(classes, () => {
     printed = run_on_groups("check", regular + ["o|f o|o"]).stdout
     expect printed.starts_with("3: possible typing error in B (line 12)\n")
     expect printed.contains("against 3 with p ~ f:") and printed.contains("against 3 with f ~ b:")
@@ -169,7 +153,7 @@ test "an extra sound comes with examples, though none says what should be there"
 test "a group that repeats two others joins them, with a warning" with scenarios {
   six: List<Text> = ["p a|f a", "p e|f e", "p i|f i", "p o|p o", "p u|p u", "p o n|p o n"]
   seven = six + ["p o/p u|p o/p u"]
-  with_tool(() => {
+  with_tool(classes, () => {
     expect run_on_groups("check", six).stdout.starts_with("0 findings in 6 groups.")
     printed = run_on_groups("check", seven).stdout
     expect headlines(printed) == [
@@ -190,7 +174,7 @@ test "a group that repeats two others joins them, with a warning" with scenarios
 }
 
 test "a file whose lines end with a lone CR is refused, and isn't read as one line" with scenarios {
-  with_tool(() => {
+  with_tool(classes, () => {
     write_file("words", "group\tlanguage\tsounds\tnote\r1\tA\tp a\tx\r1\tB\tf a\ty\r")
     expect run_command("check words classes") == CommandResult {
       exit_code: 2,
@@ -212,7 +196,7 @@ const p_everywhere: List<Text> =
 const three_slips: List<Text> = ["p o|b o", "o p|o b", "o p o|o b o"]
 
 test "matches that are flagged themselves aren't a pattern that others break" with scenarios {
-  with_tool(() => {
+  with_tool(classes, () => {
     printed = run_on_groups("check", p_everywhere + three_slips + ["b u|b u"]).stdout
     expect not printed.contains("with p ~ b")
     expect printed.contains("3 findings in 13 groups.")
@@ -222,7 +206,7 @@ test "matches that are flagged themselves aren't a pattern that others break" wi
 test "a flagged match is left out of a pattern that's regular elsewhere" with scenarios {
   initial: List<Text> = ["t a|θ a", "t e|θ e", "t i|θ i", "t o|t o"]
   after_s: List<Text> = ["s t a|s t a", "s t e|s t e", "s t i|s t i", "s t u|s t u"]
-  with_tool(() => {
+  with_tool(classes, () => {
     printed = run_on_groups("check --examples 9", initial + after_s + ["o t|o g"]).stdout
     expect printed.contains("against 4 with t ~ t") and printed.contains("2 findings")
   })
@@ -230,7 +214,7 @@ test "a flagged match is left out of a pattern that's regular elsewhere" with sc
 
 test "check and count both warn of a group whose word pairs are entered again" with scenarios {
   flagged: List<Text> = ["p a|f a", "p e|f e", "p i|f i", "p o|p o/p u/p o n"]
-  with_tool(() => {
+  with_tool(classes, () => {
     expect run_on_groups("check", flagged).exit_code == 1
     expect run_on_groups(
       each("check", "count"),
@@ -240,8 +224,6 @@ test "check and count both warn of a group whose word pairs are entered again" w
   })
 }
 
-const p_to_f: List<Text> = ["p a|f a", "p e|f e", "p i|f i"]
-
 // The first line of each finding, and the summary.
 fn headlines(printed: Str) -> List<Str> {
   printed.lines().filter(line => not line.is_empty() and not line.starts_with(" "))
@@ -249,7 +231,7 @@ fn headlines(printed: Str) -> List<Str> {
 
 test "a loan is still flagged when its word pairs are entered again as groups" with scenarios {
   copied: List<Text> = ["p o|p o/p o n/p o s", "p o|p o", "p o|p o n", "p o|p o s"]
-  with_tool(() => {
+  with_tool(classes, () => {
     result = run_on_groups("check", p_to_f + copied)
     expect headlines(result.stdout) == [
       "3: possible borrowing in A (line 8) or B (line 9) or B (line 10) or B (line 11)",
@@ -270,7 +252,7 @@ fn totals(printed: Str) -> List<Str> {
 }
 
 test "a group's new words don't support a copy of its other words" with scenarios {
-  with_tool(() => {
+  with_tool(classes, () => {
     result = run_on_groups("count", ["p o|f o", "p o|p o", "p o|f o/p o/p o n"])
     expect totals(result.stdout)
       == ["- ~ n in 1 group", "o ~ o in 1 group", "p ~ f in 1 group", "p ~ p in 1 group"]
@@ -279,7 +261,7 @@ test "a group's new words don't support a copy of its other words" with scenario
 
 test "a chain of groups counts as one, and a group apart from it as another" with scenarios {
   chain: List<Text> = ["p a|p a", "p a|p a/p e", "p a|p e/p i", "p a|p i"]
-  with_tool(() => {
+  with_tool(classes, () => {
     expect totals(run_on_groups("count", chain + ["p u|p u"]).stdout) == [
       "p ~ p in 2 groups", "a ~ a in 1 group", "a ~ e in 1 group", "a ~ i in 1 group",
       "u ~ u in 1 group",
@@ -291,17 +273,15 @@ test "a whole copy doesn't change which of a finding's conflicts are shown" with
   loan = "p o|p o/b u/t u/k u"
   words = helpers.table_of(p_to_f + [loan, "p o/m/n/s/l|p o"])
   whole_copy = helpers.table_of([loan]).lines()[1..].map(line => "!{line}\n").join("")
-  with_tool(() => {
-    write_file("words", words + each("", whole_copy))
-    printed = run_command("check words classes").stdout
+  with_tool(classes, () => {
+    printed = run_on("check", words + each("", whole_copy)).stdout
     finding = printed.split_text("\n\n").first_where(each => each.starts_with("3:")) else ""
     expect finding.ends_with("Also irregular: A p ~ B p")
   })
 }
 
 test "the words of a comment after a class aren't its sounds" with scenarios {
-  with_tool(() => {
-    write_file("classes", "labial: p f # but not w\nvowel: a# open: as in father\n")
+  with_tool("labial: p f # but not w\nvowel: a# open: as in father\n", () => {
     expect run_on_groups("count", ["p a|w a"]) == CommandResult {
       stdout: """
         A ~ B
@@ -331,7 +311,7 @@ fn pile(size: Size) -> Text {
 test "check and count refuse a group with 21 words of a language, and align takes it"
     with scenarios {
   groups: List<Text> = ["p a|f a", "p a|{pile(21)}"]
-  with_tool(() => {
+  with_tool(classes, () => {
     expect run_on_groups(each("check", "count"), groups) == CommandResult {
       exit_code: 2,
       stderr: "soundmatch: words:4: group 1 has 21 different words of B, and the limit is 20; leave unassigned words out\n",
@@ -342,7 +322,7 @@ test "check and count refuse a group with 21 words of a language, and align take
 }
 
 test "20 words are taken, and a repeated one counts once" with scenarios {
-  with_tool(() => {
+  with_tool(classes, () => {
     expect run_on_groups("check", ["p a|{pile(20)}/p a"]).stdout
       .starts_with("0 findings in 1 group.")
   })
@@ -368,8 +348,8 @@ test "a list is refused just if it has a pile, and the first is named" (seed: u6
     if size > 20 { piles.push((first_row + 2, language, group, size)) }
   }
 
-  with_tool(() => {
-    result = run_on(["check", "count"][rng.below(2)], rows.join("\n"))
+  with_tool(classes, () => {
+    result = run_on(["check", "count"][rng.below(2)], header + rows.join("\n"))
     if piles.min() is some((line, language, group, size)) {
       expect result.exit_code == 2 and result.stdout == ""
       expect result.stderr.starts_with(
@@ -381,12 +361,9 @@ test "a list is refused just if it has a pile, and the first is named" (seed: u6
   })
 }
 
-const four_classes = "labial: p b f\ndental: t d s\nnasal: m n\nvowel: a e i o u\n"
-
 test "stems of one sound attest a final match" with scenarios {
   groups: List<Text> = ["t o|t o", "s o|s o", "d o|d o", "o|u", "o|f u", "m o|m u"]
-  with_tool(() => {
-    write_file("classes", four_classes)
+  with_tool(four_classes, () => {
     expect run_on_groups("check", groups) == CommandResult {
       stdout: "0 findings in 6 groups. Sound matches: 6 well attested, 0 irregular, 5 with too little evidence to judge.\n",
     }
@@ -395,8 +372,7 @@ test "stems of one sound attest a final match" with scenarios {
 
 test "a stem of one sound is an example against an initial match" with scenarios {
   groups: List<Text> = ["a t|a t", "a n|a n", "a|a", "a p|e p"]
-  with_tool(() => {
-    write_file("classes", four_classes)
+  with_tool(four_classes, () => {
     expect run_on_groups("check --examples 1", groups) == CommandResult {
       exit_code: 1,
       stdout: """
@@ -417,9 +393,8 @@ test "a stem of one sound is an example against an initial match" with scenarios
 test "two words on two lines of a cell stop the run, at the row's first line" with scenarios {
   before = helpers.table_of(p_to_f + ["p o"])
   words = each("{before}3,B,\"f o\nb o\"\n", "{before}3,B,f o\rb o\n".replace(",", "\t"))
-  with_tool(() => {
-    write_file("words", words)
-    expect run_command("{each("check", "align", "count")} words classes") == CommandResult {
+  with_tool(classes, () => {
+    expect run_on(each("check", "align", "count"), words) == CommandResult {
       exit_code: 2,
       stderr: "soundmatch: words:9: the word has a tab or a line break in it\n",
     }
@@ -427,8 +402,7 @@ test "two words on two lines of a cell stop the run, at the row's first line" wi
 }
 
 test "a tab or a line break around a word is ignored, and so is a tab in a class" with scenarios {
-  with_tool(() => {
-    write_file("classes", four_classes.replace("p b f", "p\tb\tf"))
+  with_tool(four_classes.replace("p b f", "p\tb\tf"), () => {
     expect run_on_groups("check", p_to_f + ["p o|\"\tf o\n\""]) == CommandResult {
       stdout: "0 findings in 4 groups. Sound matches: 4 well attested, 0 irregular, 4 with too little evidence to judge.\n",
     }
@@ -438,8 +412,7 @@ test "a tab or a line break around a word is ignored, and so is a tab in a class
 test "a slip in one of three equally long words is blamed on that word" with scenarios {
   groups = ["a", "i", "u"].map(v => "b {v} s a b o|t {v} f a t o|b {v} s a b o")
     + ["b e s a b n|t e f a t o|b e s a b o"]
-  with_tool(() => {
-    write_file("classes", four_classes)
+  with_tool(four_classes, () => {
     expect run_on_groups("check --examples 1", groups) == CommandResult {
       exit_code: 1,
       stdout: """
@@ -464,8 +437,7 @@ test "a slip in one of three equally long words is blamed on that word" with sce
 test "a tie between two entries that each have another slip names them both" with scenarios {
   groups = ["a", "i", "u"].map(v => "p {v} n|p {v} n|p {v} n")
     + ["t e|t e", "t i|t i", "t u|t u", "b o n t|p o m d|p o n t"]
-  with_tool(() => {
-    write_file("classes", four_classes)
+  with_tool(four_classes, () => {
     expect run_on_groups("check --examples 1", groups) == CommandResult {
       exit_code: 1,
       stdout: """

@@ -3,9 +3,8 @@ import random
 import server/scenarios
 import ./alignment { AlignedGroup }
 import ./findings
-import ./helpers { aligned }
+import ./helpers { aligned, classes, run_knowing, run_on, with_tool }
 import ./known
-import ./main
 import ./report
 import ./sounds
 import ./word_list
@@ -172,7 +171,7 @@ fn spot(row: [Text], column: Int) -> Spot {
 }
 
 fn class_of(sound: Str) -> Str {
-  helpers.classes.lines().first_where(line => line.words().has(sound)) else "#"
+  classes.lines().first_where(line => line.words().has(sound)) else "#"
 }
 
 fn positions(one: Spot) -> List<Str> {
@@ -311,15 +310,10 @@ fn model_counts(table: Str) -> List<Text> {
 
 test "count prints the model's tallies" (seed: u64) with scenarios {
   table = helpers.table_of(ragged_groups(seed))
-  scenarios.run(
-    main.main,
-    autostart: false,
-    files: [("classes", helpers.classes), ("words", table)],
-    () => {
-      printed = scenarios.run_command("count words classes").stdout
-      expect printed.lines().map(line => line.words().list().join(" ")) == model_counts(table)
-    },
-  )
+  with_tool(classes, () => {
+    printed = run_on("count", table).stdout
+    expect printed.lines().map(line => line.words().list().join(" ")) == model_counts(table)
+  })
 }
 
 test "the ragged lists do have irregular matches, and mixtures" {
@@ -414,7 +408,7 @@ test "copies of any rows change no flag of the originals" (seed: u64, min_suppor
 
 // What `check` prints for the groups that aren't copies, without the names of the examples' groups.
 fn printed_findings(table: Str, min_support: Support) -> List<Text> {
-  list = word_list.read(table, sounds.read_classes(helpers.classes))
+  list = word_list.read(table, sounds.read_classes(classes))
   groups = list.groups.map(alignment.align_group)
   printed = report.review(findings.review(groups, min_support, 3), groups, list.inventory)
   printed.split_text("\n\n")
@@ -445,18 +439,13 @@ test "copies of any rows change no count, and a warning names each mixture" (see
   set_time_limit(120s)
   table = helpers.table_of(ragged_groups(seed)[..4])
   padded = with_copies(table, seed)
-  scenarios.run(
-    main.main,
-    autostart: false,
-    files: [("classes", helpers.classes), ("words", table), ("padded", padded)],
-    () => {
-      result = scenarios.run_command("count padded classes")
-      named =
-        result.stderr.lines().map(line => copy (line.cut_text("since group ").1 else "").cut(' ').0)
-      expect named.sorted() == model_mixtures(padded)
-      expect result.stdout == scenarios.run_command("count words classes").stdout
-    },
-  )
+  with_tool(classes, () => {
+    result = run_on("count", padded)
+    named =
+      result.stderr.lines().map(line => copy (line.cut_text("since group ").1 else "").cut(' ').0)
+    expect named.sorted() == model_mixtures(padded)
+    expect result.stdout == run_on("count", table).stdout
+  })
 }
 
 // A member is a text such as "A p". Each part of the setting has a language, or "" for none.
@@ -516,6 +505,8 @@ fn PlainKnown.lines(self) -> List<Text> {
 
   laws + @exceptions.map(word => "exception {word.replace_first(" ", ": ")}")
 }
+
+fn PlainKnown.text(self) -> Text { @lines().join("\n") }
 
 // All the conditions that a spot meets.
 fn conditions_of(one: Spot) -> List<Text> {
@@ -621,21 +612,11 @@ fn model_outcome(table: Str, settled: PlainKnown) -> Outcome {
 }
 
 fn flags_knowing(table: Str, settled: PlainKnown) -> List<Flag> {
-  var list = word_list.read(table, sounds.read_classes(helpers.classes))
-  stated = known.read(settled.lines().join("\n"), list)
+  var list = word_list.read(table, sounds.read_classes(classes))
+  stated = known.read(settled.text(), list)
   list.set_aside_exceptions(Set.of(stated.exceptions.map(exception => exception.word)))
   groups = list.groups.map(alignment.align_group)
   flags_in(findings.review(groups, 2, 1, stated.laws), groups)
-}
-
-fn run_knowing(command: Str, table: Str, lines: [Text]) -> scenarios.CommandResult {
-  scenarios.write_file("words", table)
-  scenarios.write_file("known", lines.join("\n"))
-  scenarios.run_command("{command} words classes --known known")
-}
-
-fn with_tool(scene: fn()) {
-  scenarios.run(main.main, autostart: false, files: [("classes", helpers.classes)], scene)
 }
 
 test "with laws and exceptions, check and count agree with the model" (seed: u64) with scenarios {
@@ -644,11 +625,11 @@ test "with laws and exceptions, check and count agree with the model" (seed: u64
   settled = random_known(table, seed)
   expected = model_outcome(table, settled)
   expect flags_knowing(table, settled) == expected.flags
-  with_tool(() => {
-    checked = run_knowing("check", table, settled.lines())
+  with_tool(classes, () => {
+    checked = run_knowing("check", table, settled.text())
     expect checked.stdout.ends_with(expected.summary)
     expect checked.exit_code == if expected.flags.is_empty() { 0 } else { 1 }
-    counted = run_knowing("count", table, settled.lines())
+    counted = run_knowing("count", table, settled.text())
     expect counted.stdout.lines().map(line => line.words().list().join(" "))
       == model_counts(without(table, settled.exceptions))
     expect counted.stderr == checked.stderr
@@ -678,9 +659,9 @@ test "with laws and exceptions, copies change no count and no flag of the origin
   settled = random_known(table, seed)
   expect flags_knowing(padded, settled).filter(flag => flag.0.to_int() is not none)
     == flags_knowing(table, settled)
-  with_tool(() => {
-    expect run_knowing("count", padded, settled.lines()).stdout
-      == run_knowing("count", table, settled.lines()).stdout
+  with_tool(classes, () => {
+    expect run_knowing("count", padded, settled.text()).stdout
+      == run_knowing("count", table, settled.text()).stdout
   })
 }
 
@@ -690,8 +671,9 @@ test "reordering or repeating the known lines changes no output" (seed: u64) wit
   lines = random_known(table, seed).lines()
   var rng = random.new(seed), shuffled = lines + lines.filter(_ => rng.below(2) == 0)
   rng.shuffle(edit shuffled)
-  with_tool(() => {
-    expect run_knowing("check", table, shuffled).stdout == run_knowing("check", table, lines).stdout
+  with_tool(classes, () => {
+    expect run_knowing("check", table, shuffled.join("\n")).stdout
+      == run_knowing("check", table, lines.join("\n")).stdout
   })
 }
 
@@ -718,9 +700,9 @@ test "law before a heading covers its match, however names and sounds are spelle
     table.add("{cells[0]}\t{renamed[cells[1]]}\t{word}\n")
   }
 
-  classes =
+  odd_classes =
     "lips, (or) teeth: {spellings[..2].join(" ")}\n[tip]; final: {spellings[2..4].join(" ")}"
-  list = word_list.read(table, sounds.read_classes(classes))
+  list = word_list.read(table, sounds.read_classes(odd_classes))
   groups = list.groups.map(alignment.align_group)
   found = findings.review(groups, 2, 1)
   for finding in found.findings.first_items(3) {
@@ -795,13 +777,14 @@ test "marking affixes changes nothing but the alignments' rows, which show them"
   set_time_limit(120s)
   var rng = random.new(seed)
   table = helpers.table_of(ragged_groups(seed))
-  settled = random_known(table, seed).lines()
+  settled = random_known(table, seed)
   marked = affixed_table(table, edit rng)
-  marked_settled = with_affixes(settled, ":", edit rng)
+  marked_settled = with_affixes(settled.lines(), ":", edit rng).join("\n")
   typed = words_of(marked).map(word => word.words().list().join(" "))
-  with_tool(() => {
-    expect run_knowing("count", marked, marked_settled) == run_knowing("count", table, settled)
-    by_hand = run_knowing("check", table, settled)
+  with_tool(classes, () => {
+    expect run_knowing("count", marked, marked_settled)
+      == run_knowing("count", table, settled.text())
+    by_hand = run_knowing("check", table, settled.text())
     checked = run_knowing("check", marked, marked_settled)
     expect checked.exit_code == by_hand.exit_code and checked.stderr == by_hand.stderr
     expect checked.stdout.lines().filter(line => not is_alignment_row(line))
@@ -842,11 +825,11 @@ test "naming exceptions is the same as deleting their rows, but that findings sh
 
   // A law's languages have to be in the list.
   deleted = without(table, settled.exceptions) + "\nx,A,f\ny,B,f\nz,C,f\n"
-  laws = PlainKnown { ..settled, exceptions: [] }.lines()
-  with_tool(() => {
-    expect run_knowing("count", table, settled.lines()).stdout
+  laws = PlainKnown { ..settled, exceptions: [] }.text()
+  with_tool(classes, () => {
+    expect run_knowing("count", table, settled.text()).stdout
       == run_knowing("count", deleted, laws).stdout
-    printed = run_knowing("check", table, settled.lines()).stdout
+    printed = run_knowing("check", table, settled.text()).stdout
     expect verdicts_in(printed) == verdicts_in(run_knowing("check", deleted, laws).stdout)
     for finding in printed.split_text("\n\n") {
       rows = printed_words(finding)

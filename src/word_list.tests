@@ -1,4 +1,4 @@
-import ./helpers { line_ends }
+import ./helpers { header, line_ends }
 
 fn parsed(text: Str) -> WordList { read(text, sounds.read_classes("vowel: a e\nstop: p t")) }
 
@@ -10,8 +10,6 @@ fn listed(text: Str) -> List<Text> {
     "{group.name}/{entry.language}/{spellings.join(".")}/{lines}"
   }))
 }
-
-const header = "group,language,sounds\n"
 
 test "columns are found by name, between commas or tabs" {
   expected: List<Text> = ["one/A/p.a/[4]", "one/B/t.e/[2]"]
