@@ -1,6 +1,6 @@
 // These tests run the real main with --known.
 import server/scenarios { CommandResult, run_command, write_file }
-import ./helpers { four_classes, header, p_to_f_rows, run_knowing, with_tool }
+import ./helpers { four_classes, header, p_to_f_rows, run_knowing, run_on, with_tool }
 
 // Two classes of vowels give a law's setting something to tell apart.
 const front_and_back = "labial: p f b\ndental: t s\nfront: e i\nback: a o u\n"
@@ -364,5 +364,51 @@ test "a group that has only exceptions has nothing to check" with scenarios {
       == CommandResult {
         stdout: "0 findings in 1 group. Sound matches: 0 well attested, 0 explained by laws, 0 irregular, 0 with too little evidence to judge.\n",
       }
+  })
+}
+
+test "an exception's columns and affix leave the right sounds marked" with scenarios {
+  rows = "one,B,p a\none,C,f a\ntwo,B,p e\ntwo,C,f e\nthree,B,p i\nthree,C,f i\n"
+    + "four,A,s a p o ( n i )\nfour,B,p o\nfour,C,b o\n"
+  settled = "exception A: s a p o\n"
+  with_tool(four_classes, () => {
+    expect run_knowing("check --examples 1", header + rows, settled) == CommandResult {
+      exit_code: 1,
+      stdout: """
+        four: possible typing error in B (line 9) or C (line 10)
+          A  s  a   p   o  ( n i )   (line 8) exception
+          B  -  -  [p]  o            (line 9)
+          C  -  -  [b]  o            (line 10)
+          B p ~ C b (B initial, before [vowel])
+            is in 0 other groups, against 3 with p ~ f:
+              one  [p] a  ~  [f] a
+
+        1 finding in 4 groups. Sound matches: 3 well attested, 0 explained by laws, 1 irregular, 4 with too little evidence to judge.
+
+        """,
+    }
+  })
+}
+
+test "only the last --known is read, and a group of exceptions is still counted" with scenarios {
+  rows = p_to_f_rows + "four,A,p o\nfour,B,b o\nloan,A,t u\nloan,B,t u\n"
+  command = "check --known laws --known loans --examples 1"
+  with_tool(four_classes, () => {
+    write_file("laws", "law A p ~ B b\n")
+    write_file("loans", "exception A: t u\nexception B: t u\n")
+    expect run_on(command, header + rows) == CommandResult {
+      exit_code: 1,
+      stdout: """
+        four: possible typing error in A (line 8) or B (line 9)
+          A  [p]  o   (line 8)
+          B  [b]  o   (line 9)
+          A p ~ B b (A initial, before [vowel])
+            is in 0 other groups, against 3 with p ~ f:
+              one  [p] a  ~  [f] a
+
+        1 finding in 5 groups. Sound matches: 3 well attested, 0 explained by laws, 1 irregular, 4 with too little evidence to judge.
+
+        """,
+    }
   })
 }

@@ -477,3 +477,104 @@ test "a tie between two entries that each have another slip names them both" wit
     }
   })
 }
+
+test "align reads a tab-separated list, and gives a repeated word one row" with scenarios {
+  table = "sounds\tnote\tlanguage\tgroup\r\nm a t\t\tB\tdie\r\n( f a ) m a t e\told\tA\tdie\r\n"
+    + "m a t ( n a )\t\tB\tdie\r\nm a t\tagain\tB\tdie\r\n"
+  with_tool(four_classes, () => {
+    expect run_on("align", table) == CommandResult {
+      stdout: """
+        die
+          A  ( f a )  m  a  t  e            (line 3)
+          B           m  a  t  -            (lines 2, 5)
+          B           m  a  t  -  ( n a )   (line 4)
+
+        """,
+    }
+  })
+}
+
+test "malformed CSV is reported before an empty word, unless a row above it has a mark"
+    with scenarios {
+  bad_rows = "one,B,\ntwo,A,\"p e\n"
+  (word, line) = each(("p a", 4), ("( m u ) p a", 3))
+  with_tool(four_classes, () => {
+    result = run_on("check", "{header}one,A,{word}\n{bad_rows}")
+    expect result.exit_code == 2 and result.stdout == ""
+    expect result.stderr.starts_with("soundmatch: words:{line}: ")
+  })
+}
+
+test "y is a vowel even in a class of glides, and j isn't" with scenarios {
+  rows = "one,A,y o\none,B,n o\ntwo,A,j o\ntwo,B,n o\n"
+  with_tool(four_classes + "glide: y j\n", () => {
+    expect run_on("align", header + rows) == CommandResult {
+      stdout: """
+        one
+          A  y  -  o   (line 2)
+          B  -  n  o   (line 3)
+
+        two
+          A  j  o   (line 4)
+          B  n  o   (line 5)
+
+        """,
+    }
+  })
+}
+
+test "with a minimum support of 1, two groups make a pattern" with scenarios {
+  rows = "one,A,p a\none,B,f a\ntwo,A,p e\ntwo,B,f e\nthree,A,p o\nthree,B,p o\n"
+  with_tool(four_classes, () => {
+    expect run_on("check --min-support 1", header + rows) == CommandResult {
+      exit_code: 1,
+      stdout: """
+        three: possible borrowing in A (line 6) or B (line 7)
+          A  [p]  o   (line 6)
+          B  [p]  o   (line 7)
+          A p ~ B p (A initial, before [vowel])
+            is in 0 other groups, against 2 with p ~ f:
+              one  [p] a  ~  [f] a
+              two  [p] e  ~  [f] e
+
+        1 finding in 3 groups. Sound matches: 2 well attested, 1 irregular, 3 with too little evidence to judge.
+
+        """,
+    }
+  })
+}
+
+test "a slip in the middle one of five languages is blamed on it alone" with scenarios {
+  var rows = ""
+  for (group, vowel) in [("one", "a"), ("two", "e"), ("three", "i"), ("four", "o")] {
+    for language in ["A", "B", "C", "D", "E"] { rows.add("{group},{language},p {vowel}\n") }
+  }
+
+  table = header + rows.replace("four,C,p", "four,C,b")
+  with_tool(four_classes, () => {
+    expect run_on("check --examples 1", table) == CommandResult {
+      exit_code: 1,
+      stdout: """
+        four: possible typing error in C (line 19)
+          A   p   o   (line 17)
+          B   p   o   (line 18)
+          C  [b]  o   (line 19)
+          D   p   o   (line 20)
+          E   p   o   (line 21)
+          A p ~ C b (A initial, before [vowel])
+            is in 0 other groups, against 3 with p ~ p:
+              one  [p] a  ~  [p] a
+          B p ~ C b (B initial, before [vowel])
+            is in 0 other groups, against 3 with p ~ p:
+              one  [p] a  ~  [p] a
+          C b ~ D p (D initial, before [vowel])
+            is in 0 other groups, against 3 with p ~ p:
+              one  [p] a  ~  [p] a
+          Also irregular: C b ~ E p
+
+        1 finding in 4 groups. Sound matches: 36 well attested, 4 irregular, 40 with too little evidence to judge.
+
+        """,
+    }
+  })
+}
