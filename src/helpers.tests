@@ -55,6 +55,11 @@ pub fn table_of(groups: [Text]) -> Text {
   text
 }
 
+// Each row of a word list once for each prefix, which goes before the name of its group.
+pub fn copied_rows(table: Str, prefixes: [Str]) -> List<Text> {
+  table.lines()[1..].flat_map(row => prefixes.map(prefix => "{prefix}{row}\n"))
+}
+
 pub fn list_of(groups: [Text]) -> WordList {
   word_list.read(table_of(groups), sounds.read_classes(classes))
 }

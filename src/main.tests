@@ -272,7 +272,7 @@ test "a chain of groups counts as one, and a group apart from it as another" wit
 test "a whole copy doesn't change which of a finding's conflicts are shown" with scenarios {
   loan = "p o|p o/b u/t u/k u"
   words = helpers.table_of(p_to_f + [loan, "p o/m/n/s/l|p o"])
-  whole_copy = helpers.table_of([loan]).lines()[1..].map(line => "!{line}\n").join("")
+  whole_copy = helpers.copied_rows(helpers.table_of([loan]), ["!"]).join("")
   with_tool(classes, () => {
     printed = run_on("check", words + each("", whole_copy)).stdout
     finding = printed.split_text("\n\n").first_where(each => each.starts_with("3:")) else ""

@@ -3,7 +3,7 @@ import random
 import server/scenarios
 import ./alignment { AlignedGroup }
 import ./findings
-import ./helpers { aligned, classes, run_knowing, run_on, with_tool }
+import ./helpers { aligned, classes, copied_rows, run_knowing, run_on, with_tool }
 import ./known
 import ./report
 import ./sounds
@@ -351,19 +351,14 @@ fn blamed(table: Str) -> List<Text> {
   found.sorted()
 }
 
+// Only the original groups are named by plain numbers.
+fn without_copies(found: [Flag]) -> List<Flag> { found.filter(flag => flag.0.to_int() is not none) }
+
 test "repeated rows, and whole or partial copies of groups, change no flag of the originals" (
   seed: u64,
 ) {
   table = helpers.table_of(random_groups(seed, 3))
-  var padded = copy table, rng = random.new(seed)
-  for line in table.lines()[1..] {
-    // One copy's name sorts before the original's, and the other's after it.
-    for prefix in ["", "!", "~"] {
-      if rng.below(3) > 0 { padded.add("{prefix}{line}\n") }
-    }
-  }
-
-  expect flags(padded).filter(flag => flag.0.to_int() is not none) == flags(table)
+  expect without_copies(flags(with_copies(table, seed, ["", "!", "~"]))) == flags(table)
 }
 
 test "nor do copies of some of a ragged group's languages" (seed: u64) {
@@ -373,9 +368,8 @@ test "nor do copies of some of a ragged group's languages" (seed: u64) {
     group => group.split('|').map(words => if rng.below(4) > 0 { words } else { "" }).join("|")
   )
   table = helpers.table_of(groups)
-  var padded = copy table
-  for line in helpers.table_of(copies).lines()[1..] { padded.add("{line}\n!{line}\n~{line}\n") }
-  expect flags(padded).filter(flag => flag.0.to_int() is not none) == flags(table)
+  padded = table + copied_rows(helpers.table_of(copies), ["", "!", "~"]).join("")
+  expect without_copies(flags(padded)) == flags(table)
 }
 
 fn model_mixtures(table: Str) -> List<Text> {
@@ -387,23 +381,17 @@ fn model_mixtures(table: Str) -> List<Text> {
   Set.of(names).keys().sorted()
 }
 
-// Adds three groups for each, with some or all of its rows. Their names sort on both sides of its.
-fn with_copies(table: Str, seed: u64) -> Text {
-  var padded = copy table, rng = random.new(seed)
-  for line in table.lines()[1..] {
-    for prefix in ["!", "~", "~~"] {
-      if rng.below(3) > 0 { padded.add("{prefix}{line}\n") }
-    }
-  }
-
-  padded
+// Adds some or all of each group's rows again for each prefix. By default that makes three new
+// groups, whose names sort on both sides of the original's. An empty prefix repeats rows in place.
+fn with_copies(table: Str, seed: u64, prefixes: [Str] = ["!", "~", "~~"]) -> Text {
+  var rng = random.new(seed)
+  table + copied_rows(table, prefixes).filter(_ => rng.below(3) > 0).join("")
 }
 
 test "copies of any rows change no flag of the originals" (seed: u64, min_support: Support) {
   set_time_limit(120s)
   table = helpers.table_of(ragged_groups(seed))
-  expect flags(with_copies(table, seed), min_support).filter(flag => flag.0.to_int() is not none)
-    == flags(table, min_support)
+  expect without_copies(flags(with_copies(table, seed), min_support)) == flags(table, min_support)
 }
 
 // What `check` prints for the groups that aren't copies, without the names of the examples' groups.
@@ -429,7 +417,7 @@ test "nor do they change what's printed for them, but for where an example is fr
 ) {
   set_time_limit(120s)
   table = helpers.table_of(ragged_groups(seed))
-  whole_copies = table.lines()[1..].map(line => "!!{line}\n").join("")
+  whole_copies = copied_rows(table, ["!!"]).join("")
   expect printed_findings(with_copies(table, seed) + whole_copies, min_support)
     == printed_findings(table, min_support)
 }
@@ -657,8 +645,7 @@ test "with laws and exceptions, copies change no count and no flag of the origin
   table = helpers.table_of(ragged_groups(seed))
   padded = with_copies(table, seed)
   settled = random_known(table, seed)
-  expect flags_knowing(padded, settled).filter(flag => flag.0.to_int() is not none)
-    == flags_knowing(table, settled)
+  expect without_copies(flags_knowing(padded, settled)) == flags_knowing(table, settled)
   with_tool(classes, () => {
     expect run_knowing("count", padded, settled.text()).stdout
       == run_knowing("count", table, settled.text()).stdout
