@@ -60,6 +60,21 @@ pub fn copied_rows(table: Str, prefixes: [Str]) -> List<Text> {
   table.lines()[1..].flat_map(row => prefixes.map(prefix => "{prefix}{row}\n"))
 }
 
+// Each row's language and word, as in "A p a".
+pub fn words_of(table: Str) -> List<Text> {
+  table.lines()[1..].map(row => row.split(',').list()[1..].join(" "))
+}
+
+// Deletes these words' rows. Blank lines keep the other rows where they were.
+pub fn without(table: Str, words: [Text]) -> Text {
+  var lines = table.lines()
+  for at, word in words_of(table) {
+    if words.has(word) { lines[at + 1] = "" }
+  }
+
+  lines.join("\n")
+}
+
 pub fn list_of(groups: [Text]) -> WordList {
   word_list.read(table_of(groups), sounds.read_classes(classes))
 }

@@ -3,8 +3,11 @@ import random
 import server/scenarios
 import ./alignment { AlignedGroup }
 import ./findings
-import ./helpers { aligned, classes, copied_rows, run_knowing, run_on, with_tool }
+import ./helpers {
+  aligned, classes, copied_rows, run_knowing, run_on, with_tool, without, words_of,
+}
 import ./known
+import ./model { Flag, PlainKnown, PlainLaw }
 import ./report
 import ./sounds
 import ./word_list
@@ -62,9 +65,6 @@ fn combined(a: Str, b: Str) -> Text {
   List.filled_by(3, at => "{a.split('|').list()[at]}/{b.split('|').list()[at]}").join("|")
 }
 
-// A match's group, its column, and its two words with their languages.
-type Flag = (Text, Int, Text)
-
 // Each irregular match, by the real code.
 fn flags(table: Str, min_support: Support = 2) -> List<Flag> {
   groups = aligned(table)
@@ -84,242 +84,29 @@ fn flags_in(review: findings.Review, groups: [AlignedGroup]) -> List<Flag> {
 
 type Support = Int where 1 <= it <= 3
 
-// A sound in a word, between its neighbors. A gap is "-" and an edge is "#".
-data Spot { before: Text, sound: Text, after: Text }
-
-// `words` start with their languages.
-data Sighting {
-  group: Text,
-  column: Int,
-  words: [Text; 2],
-  witness: Text,
-  is_evidence: Bool,
-  spots: [Spot; 2],
-}
-
-data Pair { words: [Text; 2], rows: [List<Text>; 2] }
-data PlainGroup { name: Text, words: List<Text>, pairs: List<Pair> }
-
-const language_pairs: List<[Text; 2]> = [["A", "B"], ["A", "C"], ["B", "C"]]
-
-fn plain_group(group: AlignedGroup, languages: [Text; 2]) -> PlainGroup {
-  rows = group.rows.map(row => row.map(cell => copy (cell?.spelling else "-")))
-  words = List.filled_by(rows.size, at => {
-    "{group.entries[at].language} {rows[at].filter(cell => cell != "-").join(" ")}"
-  })
-
-  var pairs = List<Pair>()
-  for a, first in words {
-    for b, second in words {
-      if first.starts_with(languages[0]) and second.starts_with(languages[1]) {
-        pairs.push(Pair { words: [first, second], rows: [rows[a], rows[b]] })
-      }
-    }
-  }
-
-  PlainGroup { name: group.name, words, pairs }
-}
-
-fn PlainGroup.has(self, pair: Pair) -> Bool { @pairs.any(own => own.words == pair.words) }
-fn PlainGroup.overlaps(self, other: PlainGroup) -> Bool { @pairs.any(pair => other.has(pair)) }
-
-fn PlainGroup.is_mixture(self, groups: [PlainGroup]) -> Bool {
-  related = groups.filter(other => other.overlaps(self))
-  related.any(a => related.any(b => not a.overlaps(b)))
-}
-
-// The largest groups go first.
-fn by_precedence(groups: [PlainGroup]) -> List<PlainGroup> {
-  groups.sorted_by(group => (-group.words.size, group.words, group.name))
-}
-
-// The group itself, and all that share a pair of words with it, directly or through a chain.
-fn PlainGroup.linked(self, groups: [PlainGroup]) -> List<PlainGroup> {
-  var found: List<PlainGroup> = [self]
-  loop {
-    further = groups.filter(other => not found.has(other) and found.any(one => one.overlaps(other)))
-    if further.is_empty() { return found }
-    found.append(further)
-  }
-}
-
-fn sightings(aligned_groups: [AlignedGroup], languages: [Text; 2]) -> List<Sighting> {
-  groups = aligned_groups.map(each => plain_group(each, languages))
-  var all = List<Sighting>()
-  for group in by_precedence(groups) {
-    earlier = group.pairs.flat_map(pair => all.filter(one => one.words == pair.words))
-    witness = group.linked(groups).map(one => one.name).sorted().join(" ")
-    for Pair { words, rows } in group.pairs {
-      is_evidence = any side in 0..2 { earlier.all(one => one.words[side] != words[side]) }
-      for column in 0..rows[0].size {
-        spots = [spot(rows[0], column), spot(rows[1], column)]
-        if spots.all(each => each.sound == "-") { continue }
-        all.push(Sighting { group: group.name, column, words, witness, is_evidence, spots })
-      }
-    }
-  }
-
-  all
-}
-
-fn spot(row: [Text], column: Int) -> Spot {
-  Spot {
-    before: row[..column].filter(cell => cell != "-").last() else "#",
-    sound: row[column],
-    after: row[column + 1..].filter(cell => cell != "-").first() else "#",
-  }
-}
-
-fn class_of(sound: Str) -> Str {
-  classes.lines().first_where(line => line.words().has(sound)) else "#"
-}
-
-fn positions(one: Spot) -> List<Str> {
-  match (one.before == "#", one.after == "#") {
-    (true, true) => ["initial", "final"]
-    (true, false) => ["initial"]
-    (false, true) => ["final"]
-    (false, false) => ["medial"]
-  }
-}
-
-type Trait = frame | position | anywhere | sound_before | sound_after | class_before | class_after
-
-// True if `a` has this trait of `b`.
-fn have_in_common(a: Spot, b: Spot, shared: Trait) -> Bool {
-  match shared {
-    :frame => have_in_common(a, b, :class_before) and have_in_common(a, b, :class_after)
-    :position => positions(b).all(position => positions(a).has(position))
-    :anywhere => true
-    :sound_before => a.before == b.before
-    :sound_after => a.after == b.after
-    :class_before => class_of(a.before) == class_of(b.before)
-    :class_after => class_of(a.after) == class_of(b.after)
-  }
-}
-
-fn count_witnesses(all: [Sighting]) -> Int {
-  Set.of(all.filter(one => one.is_evidence).map(one => one.witness)).size
-}
-
-// How many witnesses, apart from the subject's, have a sighting like it in these ways.
-fn count_alike(all: [Sighting], subject: Sighting, ways: [(Int, Trait)]) -> Int {
-  count_witnesses(
-    all.filter(
-      other => other.witness != subject.witness and ways.all(((side, shared)) => {
-        have_in_common(other.spots[side], subject.spots[side], shared)
-      })
-    )
-  )
-}
-
-fn is_irregular(
-  all: [Sighting],
-  examples: [Sighting],
-  subject: Sighting,
-  min_support: Int,
-) -> Bool {
-  same =
-    all.filter(other => every side in 0..2 { other.spots[side].sound == subject.spots[side].sound })
-  var attested = List<(Int, Trait)>()
-  for side in 0..2 {
-    for shared in Trait.all {
-      if count_alike(same, subject, [(side, shared)]) >= min_support {
-        attested.push((side, shared))
-      }
-    }
-  }
-
-  for shared in [Trait.frame, :position, :anywhere] {
-    if attested.any(way => way.1 == shared) { return false }
-    for side in 0..2 {
-      kept = subject.spots[side].sound
-      for instead in ["p", "t", "s", "a", "i", "f", "θ", "-"] {
-        if kept == "-" or instead == subject.spots[1 - side].sound { continue }
-        rivals = examples.filter(
-          other => other.spots[side].sound == kept and other.spots[1 - side].sound == instead
-        )
-        if count_alike(rivals, subject, attested + [(side, shared)]) > min_support { return true }
-      }
-    }
-  }
-
-  false
-}
-
-fn model_flags(table: Str, min_support: Int) -> List<Flag> {
-  found = language_pairs.flat_map(languages => {
-    all = sightings(aligned(table), languages)
-    regular = all.filter(one => not is_irregular(all, all, one, min_support))
-    all.filter(one => is_irregular(all, regular, one, min_support))
-  })
-
-  found.map(one => (one.group, one.column, one.words.join("|"))).sorted()
-}
-
 test "two languages get the same flags as in the model" (seed: u64, min_support: Support) {
   table = helpers.table_of(random_groups(seed, 2))
-  expect flags(table, min_support) == model_flags(table, min_support)
+  expect flags(table, min_support) == model.flags(table, min_support)
 }
 
 test "so do three, with missing words and several in a language" (seed: u64, min_support: Support) {
   set_time_limit(120s)
   table = helpers.table_of(ragged_groups(seed))
-  expect flags(table, min_support) == model_flags(table, min_support)
-}
-
-fn describe_frame(one: Spot) -> Text {
-  after = "after [{class_of(one.before).cut(':').0}]"
-  before = "before [{class_of(one.after).cut(':').0}]"
-  match (one.before == "#", one.after == "#") {
-    (true, true) => "initial, final"
-    (true, false) => "initial, {before}"
-    (false, true) => "final, {after}"
-    (false, false) => "medial, {after}, {before}"
-  }
-}
-
-// Sorts the sightings by a name for each, with the name that has the most witnesses first.
-fn commonest(all: [Sighting], name: fn(Sighting) -> Text) -> List<(Text, List<Sighting>)> {
-  named = all.group_by(name).map((key, found) => (copy key, copy found))
-  named.sorted_by(((key, found)) => (-count_witnesses(found), copy key))
-}
-
-// The lines that `count` prints, without their padding.
-fn model_counts(table: Str) -> List<Text> {
-  var lines = List<Text>()
-  for languages in language_pairs {
-    all = sightings(aligned(table), languages).filter(one => one.is_evidence)
-    if all.is_empty() { continue }
-    lines.push(languages.join(" ~ "))
-    for (sounds, alike) in commonest(all, one => "{one.spots[0].sound} ~ {one.spots[1].sound}") {
-      lines.push("{sounds} in {count_witnesses(alike).with_noun("group", "groups")}")
-      for side, language in languages {
-        for rank, (frame, found) in commonest(alike, one => describe_frame(one.spots[side])) {
-          line = "{count_witnesses(found)} {frame}"
-          lines.push(if rank == 0 { "{language} {line}" } else { line })
-        }
-      }
-    }
-
-    lines.push("")
-  }
-
-  lines
+  expect flags(table, min_support) == model.flags(table, min_support)
 }
 
 test "count prints the model's tallies" (seed: u64) with scenarios {
   table = helpers.table_of(ragged_groups(seed))
   with_tool(classes, () => {
     printed = run_on("count", table).stdout
-    expect printed.lines().map(line => line.words().list().join(" ")) == model_counts(table)
+    expect printed.lines().map(line => line.words().list().join(" ")) == model.counts(table)
   })
 }
 
 test "the ragged lists do have irregular matches, and mixtures" {
   tables = List.filled_by(20, seed => helpers.table_of(ragged_groups(u64(seed))))
   expect tables.count(table => not flags(table).is_empty()) >= 10
-  expect tables.count(table => not model_mixtures(table).is_empty()) >= 10
+  expect tables.count(table => not model.mixtures(table).is_empty()) >= 10
 }
 
 test "the random lists do have irregular matches" {
@@ -372,15 +159,6 @@ test "nor do copies of some of a ragged group's languages" (seed: u64) {
   expect without_copies(flags(padded)) == flags(table)
 }
 
-fn model_mixtures(table: Str) -> List<Text> {
-  names = language_pairs.flat_map(languages => {
-    groups = aligned(table).map(group => plain_group(group, languages))
-    groups.filter(group => group.is_mixture(groups)).map(group => group.name)
-  })
-
-  Set.of(names).keys().sorted()
-}
-
 // Adds some or all of each group's rows again for each prefix. By default that makes three new
 // groups, whose names sort on both sides of the original's. An empty prefix repeats rows in place.
 fn with_copies(table: Str, seed: u64, prefixes: [Str] = ["!", "~", "~~"]) -> Text {
@@ -431,16 +209,10 @@ test "copies of any rows change no count, and a warning names each mixture" (see
     result = run_on("count", padded)
     named =
       result.stderr.lines().map(line => copy (line.cut_text("since group ").1 else "").cut(' ').0)
-    expect named.sorted() == model_mixtures(padded)
+    expect named.sorted() == model.mixtures(padded)
     expect result.stdout == run_on("count", table).stdout
   })
 }
-
-// A member is a text such as "A p". Each part of the setting has a language, or "" for none.
-data PlainLaw { members: List<Text>, setting: List<(Text, List<Text>)> }
-
-// Each exception starts with its language.
-data PlainKnown { laws: List<PlainLaw>, exceptions: List<Text> }
 
 const some_conditions: List<Text> = [
   "initial", "final", "medial", "anywhere", "after s", "after a", "after [vowel]", "before i",
@@ -465,49 +237,10 @@ fn random_law(edit rng: random.Rng) -> PlainLaw {
   PlainLaw { members, setting }
 }
 
-fn words_of(table: Str) -> List<Text> {
-  table.lines()[1..].map(row => row.split(',').list()[1..].join(" "))
-}
-
-// Deletes these words' rows. Blank lines keep the other rows where they were.
-fn without(table: Str, words: [Text]) -> Text {
-  var lines = table.lines()
-  for at, word in words_of(table) {
-    if words.has(word) { lines[at + 1] = "" }
-  }
-
-  lines.join("\n")
-}
-
 fn random_known(table: Str, seed: u64) -> PlainKnown {
   var rng = random.new(~seed)
   laws = List.filled_by(rng.below(30), _ => random_law(edit rng))
   PlainKnown { laws, exceptions: (words_of(table) + ["A q"]).filter(_ => rng.below(10) == 0) }
-}
-
-fn PlainKnown.lines(self) -> List<Text> {
-  laws = @laws.map(law => {
-    parts = law.setting.map(((language, conditions)) => "{language} {conditions.join(", ")}")
-    "law {law.members.join(" ~ ")}{if parts.is_empty() { "" } else { " ({parts.join(";")})" }}"
-  })
-
-  laws + @exceptions.map(word => "exception {word.replace_first(" ", ": ")}")
-}
-
-fn PlainKnown.text(self) -> Text { @lines().join("\n") }
-
-// All the conditions that a spot meets.
-fn conditions_of(one: Spot) -> List<Text> {
-  describe_frame(one).split_text(", ").map(condition => copy condition)
-    + ["anywhere", "after {one.before}", "before {one.after}"]
-}
-
-fn PlainLaw.covers(self, one: Sighting) -> Bool {
-  [0, 1].all(side => @members.has("{one.words[side][..1]} {one.spots[side].sound}"))
-    and @setting.all(((language, conditions)) => [0, 1].any(side => {
-      one.words[side].starts_with(language)
-        and conditions.all(condition => conditions_of(one.spots[side]).has(condition))
-    }))
 }
 
 // Reads a conflict's heading, such as "A p ~ B f (A initial, before a; B final)".
@@ -522,21 +255,16 @@ fn read_heading(heading: Str) -> PlainLaw {
   }
 }
 
-// How many witnesses, apart from the subject's, have a sighting that this covers.
-fn PlainLaw.count_others(self, all: [Sighting], subject: Sighting) -> Int {
-  count_witnesses(all.filter(one => one.witness != subject.witness and @covers(one)))
-}
-
 test "a flag's support and its rival's are those of the setting as it's printed" (
   seed: u64,
   min_support: Support,
 ) {
   set_time_limit(120s)
   table = helpers.table_of(ragged_groups(seed))
-  by_languages = language_pairs.map(languages => sightings(aligned(table), languages))
+  by_languages = model.language_pairs.map(languages => model.sightings(aligned(table), languages))
   all = by_languages.flat_map(found => found)
   regular = by_languages.flat_map(found => {
-    found.filter(one => not is_irregular(found, found, one, min_support))
+    found.filter(one => not model.is_irregular(found, found, one, min_support))
   })
 
   for finding in printed_findings(table, min_support) {
@@ -559,46 +287,6 @@ test "a flag's support and its rival's are those of the setting as it's printed"
   }
 }
 
-data Outcome { flags: List<Flag>, summary: Text, warnings: List<Text> }
-
-fn model_outcome(table: Str, settled: PlainKnown) -> Outcome {
-  var flagged = List<Flag>(), attested = 0, explained = 0, undecided = 0, seen = List<Sighting>()
-  for languages in language_pairs {
-    all = sightings(aligned(without(table, settled.exceptions)), languages)
-    regular = all.filter(one => not is_irregular(all, all, one, 2))
-    for one in all {
-      same = all.filter(other => [0, 1].all(at => other.spots[at].sound == one.spots[at].sound))
-      is_odd = is_irregular(all, regular, one, 2)
-      if not is_odd and count_alike(same, one, []) >= 2 {
-        attested += 1
-      } else if settled.laws.any(law => law.covers(one)) {
-        explained += 1
-      } else if is_odd {
-        flagged.push((one.group, one.column, one.words.join("|")))
-      } else {
-        undecided += 1
-      }
-    }
-
-    seen.extend(all)
-  }
-
-  var warnings = List<Text>()
-  for at, law in settled.laws {
-    if seen.any(one => law.covers(one)) { continue }
-    warnings.push("{at + 1}: warning: this law covers no match")
-  }
-
-  for at, word in settled.exceptions {
-    if words_of(table).has(word) { continue }
-    warnings.push("{settled.laws.size + at + 1}: warning: this exception names no word")
-  }
-
-  summary = ": {attested} well attested, {explained} explained by laws, {flagged.size} irregular,"
-    + " {undecided} with too little evidence to judge.\n"
-  Outcome { flags: flagged.sorted(), summary, warnings }
-}
-
 fn flags_knowing(table: Str, settled: PlainKnown) -> List<Flag> {
   var list = word_list.read(table, sounds.read_classes(classes))
   stated = known.read(settled.text(), list)
@@ -611,7 +299,7 @@ test "with laws and exceptions, check and count agree with the model" (seed: u64
   set_time_limit(120s)
   table = helpers.table_of(ragged_groups(seed))
   settled = random_known(table, seed)
-  expected = model_outcome(table, settled)
+  expected = model.outcome(table, settled)
   expect flags_knowing(table, settled) == expected.flags
   with_tool(classes, () => {
     checked = run_knowing("check", table, settled.text())
@@ -619,14 +307,14 @@ test "with laws and exceptions, check and count agree with the model" (seed: u64
     expect checked.exit_code == if expected.flags.is_empty() { 0 } else { 1 }
     counted = run_knowing("count", table, settled.text())
     expect counted.stdout.lines().map(line => line.words().list().join(" "))
-      == model_counts(without(table, settled.exceptions))
+      == model.counts(without(table, settled.exceptions))
     expect counted.stderr == checked.stderr
     warnings = checked.stderr.lines()
     idle = warnings.filter_map(line => line.strip_prefix("soundmatch: known:"))
     expect idle.map(line => copy line) == expected.warnings
     mixtures = warnings.filter_map(line => line.cut_text("since group ").1)
     expect mixtures.map(rest => copy rest.cut(' ').0).sorted()
-      == model_mixtures(without(table, settled.exceptions))
+      == model.mixtures(without(table, settled.exceptions))
   })
 }
 
