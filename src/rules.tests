@@ -12,6 +12,7 @@ import ./helpers {
 }
 import ./known
 import ./model { Flag, PlainKnown, PlainLaw }
+import ./output
 import ./report
 import ./sounds
 import ./word_list
@@ -49,8 +50,7 @@ test "so do three, with missing words and several in a language" (seed: u64, min
 test "count prints the model's tallies" (seed: u64) with scenarios {
   table = helpers.table_of(ragged_groups(seed))
   with_tool(classes, () => {
-    printed = run_on("count", table).stdout
-    expect printed.lines().map(line => line.words().list().join(" ")) == model.counts(table)
+    expect output.unpadded_lines(run_on("count", table).stdout) == model.counts(table)
   })
 }
 
@@ -116,21 +116,11 @@ test "copies of any rows change no flag of the originals" (seed: u64, min_suppor
   expect without_copies(flags(with_copies(table, seed), min_support)) == flags(table, min_support)
 }
 
-// What `check` prints for the groups that aren't copies, without the names of the examples' groups.
 fn printed_findings(table: Str, min_support: Support) -> List<Text> {
   list = word_list.read(table, sounds.read_classes(classes))
   groups = list.groups.map(alignment.align_group)
   printed = report.review(findings.review(groups, min_support, 3), groups, list.inventory)
-  printed.split_text("\n\n")
-    .filter(finding => finding.cut(':').0.to_int() is not none)
-    .map(finding => {
-      finding.lines()
-        .map(line => {
-          words = line.words().list()
-          if line.starts_with("      ") { words[1..].join(" ") } else { words.join(" ") }
-        })
-        .join("\n")
-    })
+  output.original_findings(printed)
 }
 
 test "nor do they change what's printed for them, but for where an example is from" (
@@ -158,18 +148,6 @@ test "copies of any rows change no count, and a warning names each mixture" (see
   })
 }
 
-// Reads a conflict's heading, such as "A p ~ B f (A initial, before a; B final)".
-fn read_heading(heading: Str) -> PlainLaw {
-  (members, some(setting)) = heading.trim().cut_text(" (") else panic("a heading has a setting")
-  PlainLaw {
-    members: members.split_text(" ~ ").map(member => copy member),
-    setting: setting.trim_suffix(")").split_text("; ").filter_map(part => {
-      (language, conditions) = part.cut(' ')
-      (copy language, (try conditions).split_text(", ").map(condition => copy condition))
-    }),
-  }
-}
-
 test "a flag's support and its rival's are those of the setting as it's printed" (
   seed: u64,
   min_support: Support,
@@ -186,7 +164,7 @@ test "a flag's support and its rival's are those of the setting as it's printed"
     lines = finding.lines()
     for at, line in lines {
       (_, some(rival_sounds)) = line.trim_suffix(":").cut_text(" with ") else continue
-      flagged = read_heading(lines[at - 1])
+      flagged = output.read_heading(lines[at - 1])
       members = List.filled_by(2, side => {
         "{flagged.members[side][..1]} {rival_sounds.split_text(" ~ ").list()[side]}"
       })
@@ -221,8 +199,7 @@ test "with laws and exceptions, check and count agree with the model" (seed: u64
     expect checked.stdout.ends_with(expected.summary)
     expect checked.exit_code == if expected.flags.is_empty() { 0 } else { 1 }
     counted = run_knowing("count", table, settled.text())
-    expect counted.stdout.lines().map(line => line.words().list().join(" "))
-      == model.counts(without(table, settled.exceptions))
+    expect output.unpadded_lines(counted.stdout) == model.counts(without(table, settled.exceptions))
     expect counted.stderr == checked.stderr
     warnings = checked.stderr.lines()
     idle = warnings.filter_map(line => line.strip_prefix("soundmatch: known:"))
@@ -327,21 +304,6 @@ test "a heading is read as it was meant, for every two odd names and each odd so
   }
 }
 
-// What each printed row of an alignment has without its gaps, once for each line that it cites.
-fn printed_words(printed: Str) -> List<(Int, Text)> {
-  printed.lines().filter(is_alignment_row).flat_map(row => {
-    (cells, some(cited)) = row.cut_text("(line") else panic("a row cites its lines")
-    word = cells.words()
-      .map(cell => cell.trim_prefix("[").trim_suffix("]"))
-      .filter(cell => cell != "-")
-      .join(" ")
-    numbers = cited.cut(')').0.words().filter_map(number => number.trim_suffix(",").to_int())
-    numbers.map(line => (line, copy word))
-  })
-}
-
-fn is_alignment_row(line: Str) -> Bool { line.starts_with("  ") and line.contains("(line") }
-
 test "marking affixes changes nothing but the alignments' rows, which show them" (seed: u64)
     with scenarios {
   set_time_limit(120s)
@@ -357,24 +319,14 @@ test "marking affixes changes nothing but the alignments' rows, which show them"
     by_hand = run_knowing("check", table, settled.text())
     checked = run_knowing("check", marked, marked_settled)
     expect checked.exit_code == by_hand.exit_code and checked.stderr == by_hand.stderr
-    expect checked.stdout.lines().filter(line => not is_alignment_row(line))
-      == by_hand.stdout.lines().filter(line => not is_alignment_row(line))
-    expect printed_words(checked.stdout).all(((line, word)) => typed[line - 2] == word)
-    expect printed_words(scenarios.run_command("align words classes").stdout).sorted()
+    expect checked.stdout.lines().filter(line => not output.is_alignment_row(line))
+      == by_hand.stdout.lines().filter(line => not output.is_alignment_row(line))
+    expect output.words_in(checked.stdout).all(((line, word)) => typed[line - 2] == word)
+    expect output.words_in(run_on("align", marked).stdout).sorted()
       == List.filled_by(typed.size, at => (at + 2, copy typed[at]))
   })
 
   expect aligned(marked).map(group => group.rows) == aligned(table).map(group => group.rows)
-}
-
-// What `check` printed, without the exceptions' rows, any unmarked gap or the number of groups.
-fn verdicts_in(printed: Str) -> List<Text> {
-  printed.lines().filter(line => not line.ends_with(" exception")).map(line => {
-    var words = line.words().list()
-    if is_alignment_row(line) { words.retain(word => word != "-") }
-    if line.contains("Sound matches:") { words.remove_range(2, 5) }
-    words.join(" ")
-  })
 }
 
 test "naming exceptions is the same as deleting their rows, but that findings show them" (seed: u64)
@@ -400,9 +352,10 @@ test "naming exceptions is the same as deleting their rows, but that findings sh
     expect run_knowing("count", table, settled.text()).stdout
       == run_knowing("count", deleted, laws).stdout
     printed = run_knowing("check", table, settled.text()).stdout
-    expect verdicts_in(printed) == verdicts_in(run_knowing("check", deleted, laws).stdout)
+    expect output.verdicts_in(printed)
+      == output.verdicts_in(run_knowing("check", deleted, laws).stdout)
     for finding in printed.split_text("\n\n") {
-      rows = printed_words(finding)
+      rows = output.words_in(finding)
       expect rows.all(((line, word)) => typed[line - 2] == word)
       expect rows.size == table.count("\n{finding.cut(':').0},")
     }
