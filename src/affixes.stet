@@ -1,6 +1,7 @@
 // Tells a word's stem from the affixes that the linguist has marked, as in "( f a ʔ a ) m a t e".
 import unicode
-import ./sounds { BadLine }
+import ./input { BadLine }
+import ./sounds
 
 // An affix includes its two marks, and is empty if the word has none on that side.
 pub data Parts { prefix: List<Str>, stem: List<Str>, suffix: List<Str> }

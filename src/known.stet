@@ -2,8 +2,9 @@
 // file's own punctuation in them, so they're found by trying those that the other files have.
 import unicode
 import ./affixes
+import ./input { BadLine }
 import ./laws { Condition, Law, Neighbor, Part }
-import ./sounds { BadLine, Inventory, Phone }
+import ./sounds { Inventory, Phone }
 import ./word_list { Word, WordList }
 
 pub data Exception { line: Int, word: Word }
@@ -12,7 +13,7 @@ pub data Known { laws: List<Law> = [], exceptions: List<Exception> = [] }
 
 pub fn read(text: Str, list: WordList) -> Known {
   var known = Known {}, reader = Reader.new(list)
-  sounds.for_each_line(text, (content, line) => {
+  input.for_each_line(text, (content, line) => {
     reader.line = line
     normalized = unicode.nfc(content)
     match cut_word(normalized) {
@@ -75,7 +76,7 @@ fn Reader.exception(self, text: Str) -> Exception {
   (language, rest) = led else {
     (name, some(_)) = text.cut(':')
       else fail @mistake("expected a language and a word, as in \"exception Maori: w a k a\"")
-    fail @mistake("the language {sounds.read_name(name, "language", @line)} isn't in the word list")
+    fail @mistake("the language {input.read_name(name, "language", @line)} isn't in the word list")
   }
 
   form = word_list.form_of(affixes.read_word(rest.trim_prefix(":"), @line).stem)

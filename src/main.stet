@@ -5,11 +5,12 @@ import system
 import ./alignment
 import ./evidence { ExampleCount, MinSupport }
 import ./findings
+import ./input { BadLine }
 import ./known { Known }
 import ./laws
 import ./matches
 import ./report
-import ./sounds { BadLine }
+import ./sounds
 import ./word_list { WordList }
 
 // Finds words that break the regular sound correspondences between related languages.

@@ -2,7 +2,8 @@
 import csv
 import unicode
 import ./affixes
-import ./sounds { BadLine, Inventory, Sound }
+import ./input { BadLine }
+import ./sounds { Inventory, Sound }
 
 // One word's stem. A row that repeats it in the same group only adds to `sources`.
 pub data Entry {
@@ -53,9 +54,9 @@ pub fn read(text: Str, take inventory: Inventory) -> WordList {
       fail BadLine { line, message }
     }
 
-    name = sounds.read_name(row.cells[group_at], "group", line)
-    language = sounds.read_name(row.cells[language_at], "language", line)
-    sounds.check_is_one_word(row.cells[sounds_at], line)
+    name = input.read_name(row.cells[group_at], "group", line)
+    language = input.read_name(row.cells[language_at], "language", line)
+    input.check_is_one_word(row.cells[sounds_at], line)
     word = affixes.read_word(row.cells[sounds_at], line)
     stem = word.stem.map(each => inventory.sound(each))
     form = form_of(word.stem)
@@ -83,7 +84,7 @@ fn read_rows(text: Str) -> (List<Row>, BadLine?) {
   header_at = lines.find_where(line => not line.is_blank()) else return (rows, none)
 
   // Any other row that runs into the next is refused for having too many cells.
-  sounds.check_is_one_line(lines[header_at], header_at + 1)
+  input.check_is_one_line(lines[header_at], header_at + 1)
   if lines[header_at].has('\t') {
     for index, line in lines {
       rows.push(Row { line: index + 1, cells: line.split('\t').map(cell => copy cell) })
