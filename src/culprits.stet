@@ -25,11 +25,11 @@ pub fn culprits_of(irregular: [Match], entries: [Entry]) -> Map<Match, Size> {
   }
 
   // A tie goes to an entry that's at fault in another match, unless its opponent is too.
-  known = Set.of(culprits.values())
+  at_fault = Set.of(culprits.values())
   for one in irregular {
     [first, second] = cells(one)
-    if not culprits.has(one) and known.has(first.entry) != known.has(second.entry) {
-      culprits[one] = if known.has(first.entry) { first.entry } else { second.entry }
+    if not culprits.has(one) and at_fault.has(first.entry) != at_fault.has(second.entry) {
+      culprits[one] = if at_fault.has(first.entry) { first.entry } else { second.entry }
     }
   }
 

@@ -94,7 +94,7 @@ spec fn Evidence.has_rival(
 }
 
 // The subject is poorly supported in `scope`, and either of its sounds has a rival in `context`.
-spec fn Evidence.is_exception(
+spec fn Evidence.breaks_pattern(
   self,
   subject: Match,
   scope: Scope,
@@ -123,8 +123,8 @@ spec fn Evidence.is_right(
 
   // A match that's rare in the whole list is flagged if there's a pattern against it anywhere. Nor
   // does support in other frames excuse it from a pattern between its very own neighbors.
-  not @is_exception(subject, anywhere, [anywhere; 2], ignored, min_support)
-    and not @is_exception(subject, frame, [same_neighbors; 2], ignored, min_support)
+  not @breaks_pattern(subject, anywhere, [anywhere; 2], ignored, min_support)
+    and not @breaks_pattern(subject, frame, [same_neighbors; 2], ignored, min_support)
 }
 
 // In `context`, the sound in the `anchor` word regularly faces something else.

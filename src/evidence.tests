@@ -14,7 +14,7 @@ fn flagged(groups: [Text], min_support: MinSupport = 2) -> List<Text> {
 
 const t_to_th: List<Text> = ["t a|θ a", "t e|θ e", "t i|θ i", "t u|θ u"]
 
-test "an exception to a regular pattern is flagged" {
+test "a match that breaks a regular pattern is flagged" {
   expect flagged(p_to_f).is_empty()
   expect flagged(p_to_f + ["p o|p o"]) == ["3:0"]
   expect flagged(p_to_f + ["p o|o"]) == ["3:0"]
@@ -27,7 +27,7 @@ test "it takes one more example than the minimum support to make a pattern" {
   expect flagged(p_to_f + ["p o|p o"], 3).is_empty()
 }
 
-test "two exceptions are flagged, and three attest each other" {
+test "two odd matches of one kind are flagged, and three attest each other" {
   expect flagged(p_to_f + ["p o|p o", "p u|p u"]) == ["3:0", "4:0"]
   expect flagged(p_to_f + ["p o|p o", "p u|p u", "p o n|p o n"]).is_empty()
 }

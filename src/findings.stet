@@ -266,12 +266,12 @@ fn blame(group: Size, entries: [Entry], clashes: [Clash]) -> List<Finding> {
   claim every clash: Clash { times_reported(result, clash) == clashes.count_of(clash) }
 
   at_fault = culprits_of(clashes.map(clash => clash.subject), entries)
-  settled = clashes.filter(clash => at_fault.has(clash.subject))
+  untied = clashes.filter(clash => at_fault.has(clash.subject))
   tied = clashes.filter(clash => not at_fault.has(clash.subject))
-  settled_findings(group, settled, at_fault) + tied_findings(group, tied)
+  untied_findings(group, untied, at_fault) + tied_findings(group, tied)
 }
 
-fn settled_findings(group: Size, clashes: [Clash], at_fault: Map<Match, Size>) -> List<Finding> {
+fn untied_findings(group: Size, clashes: [Clash], at_fault: Map<Match, Size>) -> List<Finding> {
   proved require every clash in clashes {
     clash.subject.group == group
       and at_fault.get(clash.subject) is some(entry)

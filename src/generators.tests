@@ -3,7 +3,7 @@ import random
 import ./helpers { copied_rows, words_of }
 import ./model { PlainKnown, PlainLaw }
 
-// Few sounds, so that patterns, exceptions and repeated words all turn up.
+// Few sounds, so that patterns, irregular matches and repeated words all turn up.
 pub fn random_ancestor(edit rng: random.Rng) -> List<Text> {
   List.filled_by(1 + rng.below(4), _ => copy ["p", "t", "s", "a", "i"][rng.below(5)])
 }

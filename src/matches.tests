@@ -10,7 +10,7 @@ test "neighbors are found across gaps, and two gaps aren't a match" {
   in_a = found[1].matches.map(one => {
     side = one.halves[0]
     [side.before, side.phone, side.after]
-      .map(phone => if phone is some(known) { copy inventory.label(known) } else { "." })
+      .map(phone => if phone is some(present) { copy inventory.label(present) } else { "." })
       .join("")
   })
 

@@ -90,7 +90,7 @@ fn label(correspondence: Correspondence, inventory: Inventory) -> Text {
 }
 
 fn phone_label(phone: Phone?, inventory: Inventory) -> Text {
-  if phone is some(known) { inventory.label(known) } else { sounds.gap }
+  if phone is some(present) { inventory.label(present) } else { sounds.gap }
 }
 
 // A mixture makes two groups count as one, and only the linguist can say whether they should.

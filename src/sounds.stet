@@ -45,7 +45,7 @@ pub fn read_spellings(written: Str, line: Int) -> List<Str> {
 }
 
 fn Inventory.add_class(edit self, name: Str, members: [Str], line: Int) {
-  if @class_names.any(known => known == name) {
+  if @class_names.any(taken => taken == name) {
     fail BadLine { line, message: "there's already a class called {name}" }
   }
 
