@@ -1,11 +1,13 @@
 // Everything that the commands print.
 import unicode
 import ./alignment { AlignedGroup }
+import ./blame { Finding }
 import ./contexts
 import ./evidence { Conflict }
-import ./findings { Clash, Finding, Review }
+import ./findings { Review }
 import ./matches { Comparison, Correspondence, Match, Mixture }
 import ./sounds { Inventory, Phone, Sound }
+import ./verdicts { Clash }
 import ./word_list { Source }
 
 pub fn alignments(groups: [AlignedGroup]) -> Text {

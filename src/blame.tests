@@ -6,10 +6,10 @@ fn entries_of(languages: [Char]) -> List<Entry> {
 }
 
 // Two entries that clash in a column.
-data Clash { column: Size, entries: [Size; 2] }
+data PlainClash { column: Size, entries: [Size; 2] }
 
 // The entry that's blamed for each clash. As in a real match, the halves go by their languages.
-fn blamed(clashes: [Clash], languages: [Char]) -> List<Size?> {
+fn blamed(clashes: [PlainClash], languages: [Char]) -> List<Size?> {
   irregular = clashes.map(clash => {
     halves = clash.entries
       .sorted_by(entry => languages[entry])
@@ -22,13 +22,13 @@ fn blamed(clashes: [Clash], languages: [Char]) -> List<Size?> {
 }
 
 // Of five entries, the first and the last are in one language.
-fn random_clashes(edit rng: random.Rng) -> List<Clash> {
-  var clashes = List<Clash>()
+fn random_clashes(edit rng: random.Rng) -> List<PlainClash> {
+  var clashes = List<PlainClash>()
   for column in 0..3 {
     for second in 0..5 {
       for first in 0..second {
         if second - first < 4 and rng.below(6) == 0 {
-          clashes.push(Clash { column, entries: [first, second] })
+          clashes.push(PlainClash { column, entries: [first, second] })
         }
       }
     }
@@ -48,7 +48,7 @@ test "the same clashes are blamed on the same entries, whatever the languages ar
 
 test "a tie goes to an entry just if that one alone is at fault in another match" (seed: u64) {
   var rng = random.new(seed)
-  tie = Clash { column: 3, entries: [1, 2] }
+  tie = PlainClash { column: 3, entries: [1, 2] }
   found = blamed([tie] + random_clashes(edit rng), "ABCDA".char_list())
   at_fault = tie.entries.filter(entry => found[1..].has(entry))
   expect found[0] == if at_fault is [only] { some(only) } else { none }
