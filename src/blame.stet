@@ -126,32 +126,12 @@ fn tied_findings(group: Size, clashes: [Clash]) -> List<Finding> {
   proved require every clash in clashes { clash.subject.group == group }
   claim every clash: Clash { times_reported(result, clash) == clashes.count_of(clash) }
 
-  by_column = clashes.group_by(clash => clash.subject.column)
-  tied = Map.of_pairs(by_column.map((column, own) => (column, entries_in(own))))
-  by_suspects = clashes.group_by(clash => tied[clash.subject.column])
-  prove every clash: Clash {
-    by_suspects.entry_list().sum(part => part.value.count_of(clash)) == clashes.count_of(clash)
+  var by_suspects = Map<List<Size>, List<Clash>>()
+  for _, own in clashes.group_by(clash => clash.subject.column) {
+    by_suspects.get_or_insert(entries_in(own), []).extend(own)
   }
 
-  var findings = List<Finding>()
-  for at, part in by_suspects.entry_list() {
-    invariant every clash: Clash {
-      times_reported(findings, clash)
-        == by_suspects.entry_list()[..at].sum(done => done.value.count_of(clash))
-    }
-
-    findings.push(tie(group, part.value))
-  }
-
-  findings
-}
-
-fn tie(group: Size, clashes: [Clash]) -> Finding {
-  proved require clashes.size > 0 and every clash in clashes { clash.subject.group == group }
-  claim result.clashes == clashes
-
-  suspects = entries_in(clashes)
-  Finding { group, suspects, clashes }
+  by_suspects.entry_list().map(part => Finding { group, suspects: part.key, clashes: part.value })
 }
 
 fn entries_in(clashes: [Clash]) -> List<Size> {
