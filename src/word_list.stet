@@ -32,15 +32,29 @@ pub data WordList { inventory: Inventory, groups: List<Group> }
 
 data Row { line: Int, cells: List<Text> }
 
+// A row that isn't valid CSV, such as one with a stray quote. Nothing below it can be read.
+data BadCsv { mistake: BadLine, rows_above: List<Row> }
+
 // Reads a table whose first row names the columns group, language and sounds.
 pub fn read(text: Str, take inventory: Inventory) -> WordList {
-  (rows, bad_csv) = read_rows(text.trim_prefix("\u{feff}"))
-
-  // Malformed CSV is reported at once, unless that could hide a bad mark on an earlier line.
-  if bad_csv is some(mistake) and not rows.any(row => row.cells.any(affixes.has_mark)) {
-    fail mistake
+  rows = read_rows(text.trim_prefix("\u{feff}")) catch BadCsv(bad) {
+    fail bad.mistake_to_report(inventory)
   }
 
+  gather(rows, inventory)
+}
+
+// Malformed CSV goes before other mistakes, unless that could hide a bad mark above it. Then the
+// first bad line is reported.
+fn BadCsv.mistake_to_report(self, inventory: Inventory) -> BadLine {
+  if @rows_above.any(row => row.cells.any(affixes.has_mark)) {
+    _ = gather(@rows_above, inventory) catch earlier { return earlier }
+  }
+
+  @mistake
+}
+
+fn gather(rows: [Row], take inventory: Inventory) -> WordList {
   header = rows.first() else fail BadLine { line: 1, message: "the word list is empty" }
   group_at = header.column("group")
   language_at = header.column("language")
@@ -65,8 +79,6 @@ pub fn read(text: Str, take inventory: Inventory) -> WordList {
     groups.get_or_insert(name, Map()).get_or_insert((language, form), entry).sources.push(source)
   }
 
-  if bad_csv is some(mistake) { fail mistake }
-
   WordList {
     inventory,
     groups: groups.map((name, entries) => Group {
@@ -77,34 +89,35 @@ pub fn read(text: Str, take inventory: Inventory) -> WordList {
 }
 
 // Leaves out blank rows. Tab-separated cells are never quoted, since a transcription may use ".
-// If a CSV row is malformed, this returns the rows above it, and the mistake.
-fn read_rows(text: Str) -> (List<Row>, BadLine?) {
-  var rows = List<Row>(), bad_csv: BadLine? = none
+fn read_rows(text: Str) -> List<Row> {
+  var rows = List<Row>()
   lines = text.lines()
-  header_at = lines.find_where(line => not line.is_blank()) else return (rows, none)
+  header_at = lines.find_where(line => not line.is_blank()) else return rows
 
   // Any other row that runs into the next is refused for having too many cells.
   input.check_is_one_line(lines[header_at], header_at + 1)
   if lines[header_at].has('\t') {
     for index, line in lines {
-      rows.push(Row { line: index + 1, cells: line.split('\t').map(cell => copy cell) })
+      cells = line.split('\t').map(cell => copy cell)
+      if not are_blank(cells) { rows.push(Row { line: index + 1, cells }) }
     }
   } else {
     var reader = csv.reader(text, ',')
     loop {
       has_row = reader.next() catch e {
-        bad_csv = BadLine { line: e.line, message: "{e.kind.message()}" }
-        break
+        mistake = BadLine { line: e.line, message: "{e.kind.message()}" }
+        fail BadCsv { mistake, rows_above: rows }
       }
 
       if not has_row { break }
-      rows.push(Row { line: reader.line, cells: reader.row })
+      if not are_blank(reader.row) { rows.push(Row { line: reader.line, cells: reader.row }) }
     }
   }
 
-  rows.retain(row => row.cells.any(cell => not cell.is_blank()))
-  (rows, bad_csv)
+  rows
 }
+
+fn are_blank(cells: [Text]) -> Bool { cells.all(cell => cell.is_blank()) }
 
 fn Row.column(self, name: Str) -> Int {
   titles = @cells.map(cell => cell.trim().lower_ascii())
