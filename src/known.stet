@@ -83,50 +83,71 @@ fn Reader.exception(self, text: Str) -> Exception {
   Exception { line: @line, word: (language, form) }
 }
 
+// One of a law's languages with its sound, and what follows them.
+data Member { language: Str, spelling: Str, sequel: Sequel }
+
+// All that may follow a law's sound. `members` has what's after the ~.
+type Sequel = end | members(Str) | setting(Str)
+
 // Reads "Samoan s ~ Tongan h ~ Maori h", and any setting after it.
 fn Reader.law(edit self, text: Str) -> Law {
-  var phones = Map<Text, Phone?>(), rest = text
-  loop {
-    // If no name lets the law go on, any that has a sound will do for reporting the mistake.
-    led = cut_name(
-      rest,
-      @languages,
-      next => begins_with_sound(next) and @can_follow_sound(cut_word(next).1),
-    ) else cut_name(rest, @languages, begins_with_sound)
-    (language, from_sound) = led else fail @bad_member(rest.cut_text(" ~ ").0)
+  var phones = Map<Text, Phone?>(), unread = Sequel.members(text)
+  while unread is :members(rest) {
+    Member { language, spelling, sequel } = @member(rest)
     if phones.has(language) { fail @mistake("the law has {language} twice") }
-    (spelling, after) = cut_word(from_sound)
     phones[language] = if spelling == sounds.gap { none } else { @phone(spelling) }
-    rest = after
-    ("~", next) = cut_word(after) else break
-    rest = next
+    unread = sequel
   }
 
-  setting = @setting(rest, phones.keys())
+  setting = if unread is :setting(written) { @setting(written, phones.keys()) } else { [] }
   if phones.size < 2 { fail @mistake("a law needs at least two languages") }
   if phones.all((_, phone) => phone is none) { fail @mistake("a law can't have only gaps") }
   Law { line: @line, sounds: phones, setting }
 }
 
-// True if this can follow a law's language: a space, one sound, and then a ~, a setting or the end.
-fn begins_with_sound(text: Str) -> Bool {
-  (spelling, after) = cut_word(text)
-  is_setting = spelling.starts_with("(") and begins_with_condition(spelling.trim_chars(parentheses))
-  begins_with_space(text)
-    and not spelling.is_empty()
-    and not is_setting
-    and (after.is_empty() or after.starts_with("(") or cut_word(after).0 == "~")
+// Takes the longest name after which the law can go on. Failing that, it takes the longest, so that
+// the mistake is reported in what follows.
+fn Reader.member(self, text: Str) -> Member {
+  from text
+
+  @possible_members(text).max_by(member => (@can_go_on(member.sequel), member.language.size))
+    else fail @bad_member(text.cut_text(" ~ ").0)
 }
 
-// True if this is the end of a law, or begins with a ~ and a language, or begins as a setting does.
-fn Reader.can_follow_sound(self, text: Str) -> Bool {
-  if cut_word(text) is ("~", next) {
-    return cut_name(next, @languages, begins_with_sound) is not none
-  }
+// Each way that the text begins with a language, a space and one sound.
+fn Reader.possible_members(self, text: Str) -> List<Member> {
+  from text
 
-  setting = text.trim_suffix(")").strip_prefix("(") else return text.is_empty()
-  begins_with_condition(setting)
-    or cut_name(unicode.trim(setting), @languages, begins_with_condition) is not none
+  @languages.filter_map(language => {
+    after_name = try text.strip_prefix(language)
+    if not begins_with_space(after_name) { return none }
+    (spelling, rest) = cut_word(after_name)
+    if spelling.is_empty() or looks_like_setting(spelling) { return none }
+    Member { language: text[..language.size], spelling, sequel: try read_sequel(rest) }
+  })
+}
+
+fn looks_like_setting(spelling: Str) -> Bool {
+  spelling.starts_with("(") and begins_with_condition(spelling.trim_chars(parentheses))
+}
+
+fn read_sequel(text: Str) -> Sequel? {
+  if text.is_empty() { return :end }
+  if text.starts_with("(") { return :setting(text) }
+  if cut_word(text) is ("~", rest) { :members(rest) } else { none }
+}
+
+// This only looks at how the sequel begins.
+fn Reader.can_go_on(self, sequel: Sequel) -> Bool {
+  match sequel {
+    :end => true
+    :members(text) => not @possible_members(text).is_empty()
+    :setting(text) => {
+      inside = unicode.trim(text.trim_prefix("(").trim_suffix(")"))
+      begins_with_condition(inside)
+        or cut_name(inside, @languages, begins_with_condition) is not none
+    }
+  }
 }
 
 fn Reader.bad_member(self, member: Str) -> BadLine {
@@ -140,7 +161,6 @@ fn Reader.bad_member(self, member: Str) -> BadLine {
 // Reads "(Tongan final, after [stop]; before a)", for a law that has these languages.
 fn Reader.setting(edit self, text: Str, own: [Text]) -> List<Part> {
   var parts = List<Part>()
-  if text.is_empty() { return parts }
   var rest = text.trim_prefix("(").strip_suffix(")")
     else fail @mistake("expected the line to end with its setting's )")
   loop {
