@@ -2,7 +2,7 @@
 import ./alignment { AlignedGroup }
 import ./blame { Finding, blame_all, file_by_group, is_by_group, times_reported }
 import ./evidence { ExampleCount, MinSupport }
-import ./laws { Law, is_covered, lines_used }
+import ./laws { Law, is_covered }
 import ./matches { Comparison, Languages, Lexicon, Match }
 import ./verdicts { Clash, Verdicts, judge_all }
 
@@ -24,14 +24,13 @@ pub data Review {
 }
 
 pub fn review(
-  groups: [AlignedGroup],
+  lexicon: Lexicon,
   min_support: MinSupport,
   max_examples: ExampleCount,
   stated: [Law] = [],
 ) -> Review {
-  spec judged = Lexicon.new(groups)
-    .language_pairs()
-    .map(languages => verdicts_between(groups, languages, min_support, max_examples, stated))
+  spec judged = lexicon.language_pairs()
+    .map(languages => verdicts_between(lexicon, languages, min_support, max_examples, stated))
   claim every verdicts in judged { verdicts is not none }
 
   // The findings hold each clash between any two languages once, and nothing else.
@@ -42,7 +41,8 @@ pub fn review(
 
   // Nothing that the linguist has settled is reported again.
   claim every clash: Clash {
-    is_unsettled(clash.subject, groups, stated) or times_reported(result.findings, clash) == 0
+    is_unsettled(clash.subject, lexicon.groups, stated)
+      or times_reported(result.findings, clash) == 0
   }
 
   claim result.attested == judged.sum(verdicts => verdicts?.attested else 0)
@@ -50,10 +50,10 @@ pub fn review(
   claim result.undecided == judged.sum(verdicts => verdicts?.undecided else 0)
   claim result.irregular == judged.sum(verdicts => verdicts?.clashes.size else 0)
 
-  var by_group = List.filled(groups.size, List<Clash>()), used_laws = Set<Int>()
+  var by_group = List.filled(lexicon.groups.size, List<Clash>())
   var attested = 0, explained = 0, undecided = 0, irregular = 0
-  lexicon = Lexicon.new(groups)
-  for at, languages in lexicon.language_pairs() {
+  spec var at = 0
+  used_laws = laws.compare_each_pair(lexicon, stated, comparison => {
     invariant every done in judged[..at] { done is not none }
     invariant is_by_group(by_group)
     invariant every clash: Clash {
@@ -62,7 +62,7 @@ pub fn review(
     }
 
     invariant every clash: Clash {
-      is_unsettled(clash.subject, groups, stated)
+      is_unsettled(clash.subject, lexicon.groups, stated)
         or by_group.sum(clashes => clashes.count_of(clash)) == 0
     }
 
@@ -71,28 +71,27 @@ pub fn review(
     invariant undecided == judged[..at].sum(done => done?.undecided else 0)
     invariant irregular == judged[..at].sum(done => done?.clashes.size else 0)
 
-    comparison = lexicon.compare(languages)
-    used_laws.add_all(lines_used(stated, comparison))
     verdicts = judge_all(comparison, min_support, max_examples, stated)
-    prove every clash in verdicts.clashes { is_unsettled(clash.subject, groups, stated) }
+    prove every clash in verdicts.clashes { is_unsettled(clash.subject, lexicon.groups, stated) }
     attested += verdicts.attested
     explained += verdicts.explained
     undecided += verdicts.undecided
     irregular += verdicts.clashes.size
     file_by_group(edit by_group, verdicts.clashes)
-  }
+    spec at += 1
+  })
 
-  findings = blame_all(groups, by_group)
+  findings = blame_all(lexicon.groups, by_group)
   Review { findings, attested, explained, undecided, irregular, used_laws }
 }
 
 // This is for claims, which read a call that panics as none.
 fn verdicts_between(
-  groups: [AlignedGroup],
+  lexicon: Lexicon,
   languages: Languages,
   min_support: MinSupport,
   max_examples: ExampleCount,
   stated: [Law],
 ) -> Verdicts? {
-  judge_all(Lexicon.new(groups).compare(languages), min_support, max_examples, stated)
+  judge_all(lexicon.compare(languages), min_support, max_examples, stated)
 }

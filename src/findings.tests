@@ -4,7 +4,7 @@ import ./helpers
 // Lists each finding as "GROUP LANGUAGES COLUMNS CAUSE".
 fn found(groups: [Text]) -> List<Text> {
   aligned = helpers.list_of(groups).groups.map(alignment.align_group)
-  review(aligned, 2, 3).findings.map(finding => {
+  review(Lexicon.new(aligned), 2, 3).findings.map(finding => {
     languages = finding.suspects.map(entry => aligned[finding.group].entries[entry].language)
     "{finding.group} {languages.join("/")} {finding.columns()} {finding.cause().name}"
   })
@@ -50,7 +50,7 @@ test "a vowel typed for a consonant is one mistake, though it takes two columns"
 
 test "of a language's two words, only the odd one is blamed" {
   groups = helpers.aligned(helpers.table_of(regular + ["p o|f o/g o|b o"]))
-  blamed = review(groups, 2, 3).findings.flat_map(finding => {
+  blamed = review(Lexicon.new(groups), 2, 3).findings.flat_map(finding => {
     finding.suspects.map(entry => groups[finding.group].entries[entry].form)
   })
 
@@ -84,7 +84,7 @@ fn expect_smaller_sides_blamed(onsets: [Onset], group: Str) {
   }
 
   if not tied.is_empty() { expected.push(tied) }
-  expect review(groups, 2, 1).findings.map(finding => finding.suspects).sorted()
+  expect review(Lexicon.new(groups), 2, 1).findings.map(finding => finding.suspects).sorted()
     == expected.sorted()
 }
 

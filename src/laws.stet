@@ -1,5 +1,5 @@
 // Sound laws that the linguist has stated, and the matches that they cover.
-import ./matches { Comparison, Correspondence, Half, Languages, Match }
+import ./matches { Comparison, Correspondence, Half, Languages, Lexicon, Match }
 import ./sounds { Phone }
 
 // `sounds` has each language's sound, which is none for a gap.
@@ -128,8 +128,25 @@ pub fn LawsBetween.cover(self, one: Match) -> Bool {
   candidates.any(at => @laws[at].is_met_by(one, @languages))
 }
 
+// Passes on each two languages' comparison, and returns the lines of the laws that cover a match.
+// One pass does both, since the comparisons are slow to make and too large to keep.
+pub fn compare_each_pair<E>(
+  lexicon: Lexicon,
+  laws: [Law],
+  handle: fn(Comparison) fails E,
+) -> Set<Int> {
+  var used = Set<Int>()
+  for languages in lexicon.language_pairs() {
+    comparison = lexicon.compare(languages)
+    used.add_all(lines_used(laws, comparison))
+    handle(comparison)
+  }
+
+  used
+}
+
 // The lines of the laws that cover any of the matches, whether or not those are evidence.
-pub fn lines_used(laws: [Law], comparison: Comparison) -> Set<Int> {
+fn lines_used(laws: [Law], comparison: Comparison) -> Set<Int> {
   between = LawsBetween.new(laws, comparison.languages)
   var used = Set<Int>()
   if between.by_sounds.is_empty() { return used }

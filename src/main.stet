@@ -8,7 +8,7 @@ import ./findings
 import ./input { BadLine }
 import ./known { Known }
 import ./laws
-import ./matches
+import ./matches { Lexicon }
 import ./report
 import ./sounds
 import ./word_list { WordList }
@@ -51,7 +51,7 @@ fn trouble_at(file: cli.File, mistake: BadLine) -> Trouble {
   Trouble { message: "{file.text()}:{mistake.line}: {mistake.message}" }
 }
 
-fn load(words: cli.File, classes: cli.File) -> WordList {
+fn load_words(words: cli.File, classes: cli.File) -> WordList {
   inventory = sounds.read_classes(read_text(classes)) catch BadLine(e) {
     fail trouble_at(classes, e)
   }
@@ -62,21 +62,31 @@ fn load(words: cli.File, classes: cli.File) -> WordList {
   list
 }
 
-fn load_to_compare(words: cli.File, classes: cli.File, known_file: cli.File?) -> (WordList, Known) {
-  var list = load(words, classes)
-  list.check_has_no_pile() catch BadLine(e) { fail trouble_at(words, e) }
-  file = known_file else return (list, Known {})
+// Also sets the exceptions aside.
+fn load_known(file: cli.File, edit list: WordList) -> Known {
   settled = known.read(read_text(file), list) catch BadLine(e) { fail trouble_at(file, e) }
   list.set_aside_exceptions(Set.of(settled.exceptions.map(exception => exception.word)))
-  (list, settled)
+  settled
 }
 
-fn warn_of_idle_lines(known_file: cli.File?, settled: Known, list: WordList, used_laws: Set<Int>) {
-  file = known_file else return
-  for (line, message) in settled.idle_lines(list, used_laws) { warn(file, line, message) }
+// What `check` and `count` work from.
+data Study { list: WordList, lexicon: Lexicon, settled: Known, known_file: cli.File? }
+
+fn Study.load(words: cli.File, classes: cli.File, known_file: cli.File?) -> Study {
+  var list = load_words(words, classes)
+  list.check_has_no_pile() catch BadLine(e) { fail trouble_at(words, e) }
+  settled = if known_file is some(file) { load_known(file, edit list) } else { Known {} }
+  lexicon = Lexicon.new(list.groups.map(alignment.align_group))
+  warn_of_mixtures(words, lexicon)
+  Study { list, lexicon, settled, known_file }
 }
 
-fn warn_of_mixtures(words: cli.File, lexicon: matches.Lexicon) {
+fn Study.warn_of_idle_lines(self, used_laws: Set<Int>) {
+  file = @known_file else return
+  for (line, message) in @settled.idle_lines(@list, used_laws) { warn(file, line, message) }
+}
+
+fn warn_of_mixtures(words: cli.File, lexicon: Lexicon) {
   for mixture in lexicon.mixtures() {
     group = lexicon.groups[mixture.group]
     line = word_list.first_line(group.entries + group.exceptions)
@@ -94,37 +104,34 @@ fn print(text: Str) {
   }
 }
 
+fn Study.check(self, options: Check) -> u8 {
+  found = findings.review(@lexicon, options.min_support, options.examples, @settled.laws)
+  @warn_of_idle_lines(found.used_laws)
+  shows_explained = @known_file is not none
+  print(report.review(found, @lexicon.groups, @list.inventory, shows_explained))
+  if found.findings.is_empty() { 0 } else { 1 }
+}
+
+fn Study.count(self) {
+  used_laws = laws.compare_each_pair(@lexicon, @settled.laws, comparison => {
+    print(report.counts(comparison, @list.inventory))
+  })
+
+  @warn_of_idle_lines(used_laws)
+}
+
+fn align(list: WordList) {
+  print(report.alignments(list.groups.map(alignment.align_group)))
+}
+
 fn run(command: Command) -> u8 {
   match command {
-    :check(words, classes, check) => {
-      (list, settled) = load_to_compare(words, classes, check.known)
-      groups = list.groups.map(alignment.align_group)
-      warn_of_mixtures(words, matches.Lexicon.new(groups))
-      found = findings.review(groups, check.min_support, check.examples, settled.laws)
-      warn_of_idle_lines(check.known, settled, list, found.used_laws)
-      print(report.review(found, groups, list.inventory, shows_explained: check.known is not none))
-      if found.findings.is_empty() { 0 } else { 1 }
-    }
-    :align(words, classes) => {
-      print(report.alignments(load(words, classes).groups.map(alignment.align_group)))
-      0
-    }
-    :count(words, classes, count) => {
-      (list, settled) = load_to_compare(words, classes, count.known)
-      groups = list.groups.map(alignment.align_group)
-      lexicon = matches.Lexicon.new(groups)
-      warn_of_mixtures(words, lexicon)
-      var used_laws = Set<Int>()
-      for languages in lexicon.language_pairs() {
-        comparison = lexicon.compare(languages)
-        used_laws.add_all(laws.lines_used(settled.laws, comparison))
-        print(report.counts(comparison, list.inventory))
-      }
-
-      warn_of_idle_lines(count.known, settled, list, used_laws)
-      0
-    }
+    :check(words, classes, check) => return Study.load(words, classes, check.known).check(check)
+    :count(words, classes, count) => Study.load(words, classes, count.known).count()
+    :align(words, classes) => align(load_words(words, classes))
   }
+
+  0
 }
 
 fn main() -> u8 {

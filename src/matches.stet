@@ -35,7 +35,7 @@ pub type Comparison {
 
 // The groups, indexed so that any two languages can be compared.
 pub type Lexicon {
-  pub readonly groups: [AlignedGroup],
+  pub readonly groups: List<AlignedGroup>,
   // For each language, the groups that it's in, by precedence, with its entries in each.
   entries: Map<Text, Map<Size, List<Size>>>,
 }
@@ -58,8 +58,8 @@ spec fn Lexicon.can_pair(self, group: Size, entries: (Size, Size), languages: La
     and is_word_of(@groups, group, entries.1, languages.1)
 }
 
-pub fn Lexicon.new(groups: [AlignedGroup]) -> Lexicon {
-  claim result.groups == groups
+pub fn Lexicon.new(take groups: List<AlignedGroup>) -> Lexicon {
+  claim result.groups == old groups
 
   var entries = Map<Text, Map<Size, List<Size>>>()
   for group in by_precedence(groups) {

@@ -12,6 +12,7 @@ import ./helpers {
   aligned, classes, copied_rows, run_knowing, run_on, with_tool, without, words_of,
 }
 import ./known
+import ./matches { Lexicon }
 import ./model { Flag, PlainKnown, PlainLaw }
 import ./output
 import ./report
@@ -23,7 +24,7 @@ type Support = Int where 1 <= it <= 3
 // Each irregular match, by the real code.
 fn flags(table: Str, min_support: Support = 2) -> List<Flag> {
   groups = aligned(table)
-  flags_in(findings.review(groups, min_support, 1), groups)
+  flags_in(findings.review(Lexicon.new(groups), min_support, 1), groups)
 }
 
 fn flags_knowing(table: Str, settled: PlainKnown) -> List<Flag> {
@@ -31,7 +32,7 @@ fn flags_knowing(table: Str, settled: PlainKnown) -> List<Flag> {
   stated = known.read(settled.text(), list)
   list.set_aside_exceptions(Set.of(stated.exceptions.map(exception => exception.word)))
   groups = list.groups.map(alignment.align_group)
-  flags_in(findings.review(groups, 2, 1, stated.laws), groups)
+  flags_in(findings.review(Lexicon.new(groups), 2, 1, stated.laws), groups)
 }
 
 fn flags_in(review: findings.Review, groups: [AlignedGroup]) -> List<Flag> {
@@ -51,7 +52,7 @@ fn without_copies(found: [Flag]) -> List<Flag> { found.filter(flag => flag.0.to_
 // Each finding's group, suspects and cause.
 fn blamed(table: Str) -> List<Text> {
   groups = aligned(table)
-  found = findings.review(groups, 2, 1).findings.map(finding => {
+  found = findings.review(Lexicon.new(groups), 2, 1).findings.map(finding => {
     entries = finding.suspects.map(at => groups[finding.group].entries[at])
     words = entries.map(entry => "{entry.language} {entry.form}")
     "{groups[finding.group].name} {words} {finding.cause().name}"
@@ -63,7 +64,8 @@ fn blamed(table: Str) -> List<Text> {
 fn printed_findings(table: Str, min_support: Support) -> List<Text> {
   list = word_list.read(table, sounds.read_classes(classes))
   groups = list.groups.map(alignment.align_group)
-  printed = report.review(findings.review(groups, min_support, 3), groups, list.inventory)
+  printed =
+    report.review(findings.review(Lexicon.new(groups), min_support, 3), groups, list.inventory)
   output.original_findings(printed)
 }
 
@@ -330,7 +332,7 @@ test "law before a heading covers its match, however names and sounds are spelle
     "lips, (or) teeth: {spellings[..2].join(" ")}\n[tip]; final: {spellings[2..4].join(" ")}"
   list = word_list.read(table, sounds.read_classes(odd_classes))
   groups = list.groups.map(alignment.align_group)
-  found = findings.review(groups, 2, 1)
+  found = findings.review(Lexicon.new(groups), 2, 1)
   for finding in found.findings.first_items(3) {
     printed =
       report.review(findings.Review { ..found, findings: [finding] }, groups, list.inventory)
@@ -340,7 +342,7 @@ test "law before a heading covers its match, however names and sounds are spelle
       if line.starts_with("    is in ") { headings.add("law{lines[at - 1]}\n") }
     }
 
-    left = findings.review(groups, 2, 1, known.read(headings, list).laws)
+    left = findings.review(Lexicon.new(groups), 2, 1, known.read(headings, list).laws)
     expect left.used_laws.size == headings.lines().size
     expect left.findings.all(other => other.clashes.all(clash => not finding.clashes.has(clash)))
   }
