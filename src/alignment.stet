@@ -6,36 +6,29 @@ import ./word_list { Entry, Group }
 // A word with gaps in it.
 pub type Row = List<Sound?>
 
-spec fn without_gaps(row: [Sound?]) -> [Sound] { row.filter_map(cell => cell) }
+spec fn without_gaps<T>(row: [T?]) -> [T] { row.filter_map(cell => cell) }
 
-pub data AlignedGroup {
-  name: Text,
-  entries: List<Entry>,
-  rows: List<Row>,  // There's one for each entry.
-  exceptions: List<Entry>,
-  shown_rows: List<Row>,  // The same rows, widened to fit the exceptions' rows, which follow them.
+// The exceptions have no rows, since they're only fitted in when the group is shown.
+pub type AlignedGroup {
+  pub readonly name: Text,
+  pub readonly entries: List<Entry>,
+  pub readonly rows: List<Row>,
+  pub readonly exceptions: List<Entry>,
+}
+  claim lines_up(@rows, @entries)
+
+// Each entry has a row with just its sounds, and the rows are equally long.
+spec fn lines_up(rows: [Row], entries: [Entry]) -> Bool {
+  rows.size == entries.size
+    and (every at, entry in entries { without_gaps(rows[at]) == entry.sounds })
+    and every row in rows { row.size == rows[0].size }
 }
 
 pub fn align_group(group: Group) -> AlignedGroup {
-  claim result.entries == group.entries and result.rows.size == group.entries.size
-  claim every at, entry in group.entries { without_gaps(result.rows[at]) == entry.sounds }
-  claim every row in result.rows { row.size == result.rows[0].size }
-
-  // What's shown has every sound too, including the exceptions'.
-  spec shown = group.entries + group.exceptions
-  claim result.exceptions == group.exceptions and result.shown_rows.size == shown.size
-  claim every at, entry in shown { without_gaps(result.shown_rows[at]) == entry.sounds }
-  claim every row in result.shown_rows { row.size == result.shown_rows[0].size }
+  claim result.entries == group.entries and result.exceptions == group.exceptions
 
   rows = align(group.entries.map(entry => entry.sounds))
-  shown_rows = align(group.exceptions.map(entry => entry.sounds), above: rows)
-  AlignedGroup {
-    name: group.name,
-    entries: group.entries,
-    rows,
-    exceptions: group.exceptions,
-    shown_rows,
-  }
+  AlignedGroup { name: group.name, entries: group.entries, rows, exceptions: group.exceptions }
 }
 
 pub proof fn exceptions_move_no_sound(a: Group, b: Group) {
@@ -43,70 +36,106 @@ pub proof fn exceptions_move_no_sound(a: Group, b: Group) {
   claim align_group(a).rows == align_group(b).rows
 }
 
-// Where each column of `rows` is in `shown_rows`.
-pub fn AlignedGroup.shown_columns(self) -> List<Size> {
-  List
-    .filled_by(@shown_rows[0].size, column => Size(column))
-    .filter(column => @shown_rows[..@rows.size].any(row => row[column] is not none))
+// A word is one of its group's entries, at this position, or else an exception.
+pub type Role = compared(Size) | exception
+
+pub data ShownWord { entry: Entry, role: Role, row: Row }
+
+pub data ShownGroup {
+  words: List<ShownWord>,
+  columns: List<Size?>,  // Each one's number in the alignment, or none if an exception added it.
 }
 
-// Returns the rows `above`, with any columns that the words add, and then a row for each word.
-fn align(words: [List<Sound>], above: [Row] = []) -> List<Row> {
-  proved require every row in above { row.size == above[0].size }
-  claim result.size == above.size + words.size
-  claim every at, row in above { without_gaps(result[at]) == without_gaps(row) }
-  claim every at, word in words { without_gaps(result[above.size + at]) == word }
+// Fits the exceptions in below the other words.
+pub fn AlignedGroup.shown(self) -> ShownGroup {
+  // Each word is shown once, with every sound.
+  claim is_permutation(result.words.map(word => word.entry), @entries + @exceptions)
+  claim every word in result.words {
+    without_gaps(word.row) == word.entry.sounds and word.row.size == result.words[0].row.size
+  }
+
+  claim every at, entry in @entries {
+    result.words[at].entry == entry and result.words[at].role == :compared(at)
+  }
+
+  exceptions = @exceptions.sorted_by(entry => placing_key(entry.sounds))
+  var rows = copy @rows
+  var columns = List.filled_by(@rows.first()?.size else 0, column => some(Size(column)))
+  for at, exception in exceptions {
+    invariant lines_up(rows, @entries + exceptions[..at])
+
+    steps = add_word(edit rows, exception.sounds)
+    columns = spread(columns, steps, :word_only)
+  }
+
+  exception_rows = rows.split_off(@entries.size)
+  var words = List<ShownWord>()
+  for at, row in take rows {
+    words.push(ShownWord { entry: @entries[at], role: :compared(at), row })
+  }
+
+  for at, row in take exception_rows {
+    words.push(ShownWord { entry: exceptions[at], role: :exception, row })
+  }
+
+  ShownGroup { words, columns }
+}
+
+// Longer words go first, since they lay out the most columns for the others. The spelling breaks a
+// tie, since the words come in the order of their languages' names.
+fn placing_key(word: [Sound]) -> (Int, Text) {
+  (-word.size, word_list.form_of(word.map(sound => sound.spelling[..])))
+}
+
+fn align(words: [List<Sound>]) -> List<Row> {
+  claim result.size == words.size
+  claim every at, word in words { without_gaps(result[at]) == word }
   claim every row in result { row.size == result[0].size }
 
-  // Longer words go first, since they lay out the most columns for the others. The spelling
-  // breaks a tie, since the words come in the order of their languages' names.
-  keys = words.map(word => (-word.size, word_list.form_of(word.map(sound => sound.spelling[..]))))
-  order = keys.sorted_indexes((a, b) => a < b)
-  var rows = List.filled(words.size, Row()), placed = above.list()
+  order = words.map(word => placing_key(word)).sorted_indexes((a, b) => a < b)
+  var rows = List.filled(words.size, Row()), placed = List<Row>()
   for rank, at in order {
-    invariant placed.size == above.size + rank
-    invariant every kept, row in above { without_gaps(placed[kept]) == without_gaps(row) }
-    invariant every done in 0..rank {
-      without_gaps(placed[above.size + done]) == words[order[done]]
-    }
+    invariant placed.size == rank
+    invariant every done in 0..rank { without_gaps(placed[done]) == words[order[done]] }
 
-    placed = with_word(placed, words[at])
+    _ = add_word(edit placed, words[at])
   }
 
   for rank, at in order {
-    invariant every done in 0..rank { rows[order[done]] == placed[above.size + done] }
+    invariant every done in 0..rank { rows[order[done]] == placed[done] }
 
-    rows[at] = placed[above.size + rank]
+    rows[at] = placed[rank]
   }
 
   prove every at in 0..words.size { order.has(at) and rows[at].size == placed[0].size }
-  placed.truncate(above.size)
-  placed + rows
+  rows
 }
 
 // What the next column holds when a word is added to some rows.
 type Step = both | rows_only | word_only
 
-fn with_word(rows: [Row], word: [Sound]) -> List<Row> {
+// Widens the rows to fit the word, and adds a row for it. Returns what each column now holds.
+fn add_word(edit rows: List<Row>, word: [Sound]) -> List<Step> {
   proved require every row in rows { row.size == rows[0].size }
-  claim result.size == rows.size + 1 and without_gaps(result[rows.size]) == word
-  claim every at, row in rows { without_gaps(result[at]) == without_gaps(row) }
-  claim every row in result { row.size == result[0].size }
+  spec before = old rows
+  claim rows.size == before.size + 1 and without_gaps(rows[before.size]) == word
+  claim every at, row in before { without_gaps(rows[at]) == without_gaps(row) }
+  claim every row in rows { row.size == rows[0].size }
 
   steps = best_steps(rows, word)
-  var widened = rows.map(row => spread(row, steps, :word_only))
-  widened.push(spread(word.map(sound => some(sound)), steps, :rows_only))
-  widened
+  rows = rows.map(row => spread(row, steps, :word_only))
+  rows.push(spread(word.map(sound => some(sound)), steps, :rows_only))
+  steps
 }
 
 // Lays out one cell for each step, with a gap at every step that's `skipped`.
-fn spread(cells: [Sound?], steps: [Step], skipped: Step) -> Row {
+fn spread<T: Copy + Equal>(cells: [T?], steps: [Step], skipped: Step) -> List<T?> {
   claim result.size == steps.size
   claim if steps.count(step => step != skipped) == cells.size {
     without_gaps(result) == without_gaps(cells)
   }
 
-  var row = List<Sound?>(), next = 0
+  var row = List<T?>(), next = 0
   for step in steps {
     invariant next <= cells.size and without_gaps(row) == without_gaps(cells[..next])
 

@@ -95,8 +95,12 @@ test "the other words are shown as they're compared, but for the exceptions' own
   var list = helpers.list_of([words.join("/")])
   list.set_aside_exceptions(Set.of(list.words().keys().filter(word => word.1.has('x'))))
   for group in list.groups.map(align_group) {
+    shown = group.shown()
     for at, row in group.rows {
-      expect group.shown_columns().map(column => group.shown_rows[at][column]) == row
+      expect shown.columns.filter_map(column => column)
+        == List.filled_by(row.size, each => Size(each))
+      expect shown.words[at].role == :compared(at)
+      expect shown.words[at].row == shown.columns.map(column => copy row[try column])
     }
   }
 }

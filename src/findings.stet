@@ -3,7 +3,7 @@ import ./alignment { AlignedGroup }
 import ./blame { Finding, blame_all, file_by_group, is_by_group, times_reported }
 import ./evidence { ExampleCount, MinSupport }
 import ./laws { Law, is_covered }
-import ./matches { Comparison, Languages, Lexicon, Match }
+import ./matches { Languages, Lexicon, Match }
 import ./verdicts { Clash, Verdicts, judge_all }
 
 // Both words are among the entries, so neither is an exception, and no law covers the match.

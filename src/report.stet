@@ -1,6 +1,6 @@
 // Everything that the commands print.
 import unicode
-import ./alignment { AlignedGroup }
+import ./alignment { AlignedGroup, Row, ShownGroup, ShownWord }
 import ./blame { Finding }
 import ./contexts
 import ./evidence { Conflict }
@@ -11,42 +11,53 @@ import ./verdicts { Clash }
 import ./word_list { Source }
 
 pub fn alignments(groups: [AlignedGroup]) -> Text {
-  groups.map(group => "{group.name}\n{alignment_table(group, [], [])}").join("\n")
+  groups.map(group => "{group.name}\n{alignment_table(group.shown(), [], [])}").join("\n")
 }
 
-// Marks the suspects' cells in `columns`. A stem has a row for each way that it's affixed, so that
-// every sound that was typed is shown.
-fn alignment_table(group: AlignedGroup, suspects: [Size], columns: [Size]) -> Text {
-  entries = group.entries + group.exceptions
-  places = group.shown_columns()
-  marked_columns = columns.map(column => places[column])
-  has_prefixes = entries.any(entry => entry.sources.any(source => source.prefix != ""))
-  has_suffixes = entries.any(entry => entry.sources.any(source => source.suffix != ""))
+// Marks the suspects' cells in `columns`.
+fn alignment_table(group: ShownGroup, suspects: [Size], columns: [Size]) -> Text {
+  is_flagged = group.columns.map(column => column is some(at) and columns.has(at))
   var table = List<List<Text>>()
-  for at in entries.sorted_indexes((a, b) => a.word() < b.word()) {
-    entry = entries[at]
-    var stem = List<Text>()
-    for column, cell in group.shown_rows[at] {
-      text = marked(cell, suspects.has(at) and marked_columns.has(column))
-
-      // The space keeps the other sounds of a column in line with one that's in brackets.
-      stem.push(if marked_columns.has(column) and not suspects.has(at) { " {text}" } else { text })
-    }
-
-    remark = if at >= group.entries.size { " exception" } else { "" }
-    by_affixes =
-      entry.sources.group_by(source => (unicode.nfc(source.prefix), unicode.nfc(source.suffix)))
-    for _, sources in by_affixes {
-      var cells: List<Text> = ["  {entry.language}"]
-      if has_prefixes { cells.push(sources[0].prefix) }
-      cells.extend(stem)
-      if has_suffixes { cells.push(sources[0].suffix) }
-      cells.push(" {line_numbers(sources)}{remark}")
-      table.push(cells)
-    }
+  for at in group.words.sorted_indexes((a, b) => a.entry.word() < b.entry.word()) {
+    word = group.words[at]
+    is_suspect = word.role is :compared(entry) and suspects.has(entry)
+    table.append(affixed_rows(word, stem_cells(word.row, is_flagged, is_suspect)))
   }
 
+  remove_empty_columns(edit table)
   unicode.format_table(table, [])
+}
+
+// `is_flagged` says of each column whether it has one of the finding's matches.
+fn stem_cells(row: Row, is_flagged: [Bool], is_suspect: Bool) -> List<Text> {
+  List.filled_by(row.size, column => {
+    text = marked(row[column], is_suspect and is_flagged[column])
+
+    // The space keeps the other sounds of a column in line with one that's in brackets.
+    if is_flagged[column] and not is_suspect { " {text}" } else { text }
+  })
+}
+
+// A stem has a row for each way that it's affixed, so that every sound that was typed is shown.
+fn affixed_rows(word: ShownWord, stem: [Text]) -> List<List<Text>> {
+  remark = if word.role is :exception { " exception" } else { "" }
+  by_affixes =
+    word.entry.sources.group_by(source => (unicode.nfc(source.prefix), unicode.nfc(source.suffix)))
+  by_affixes.map((_, sources) => {
+    var cells: List<Text> = ["  {word.entry.language}", sources[0].prefix]
+    cells.extend(stem)
+    cells.push(sources[0].suffix)
+    cells.push(" {line_numbers(sources)}{remark}")
+    cells
+  })
+}
+
+// A column for prefixes or suffixes would be padded even if no word had one.
+fn remove_empty_columns(edit table: List<List<Text>>) {
+  for column in reverse 0..table[0].size {
+    if table.any(cells => cells[column] != "") { continue }
+    for edit cells in table { cells.remove(column) }
+  }
 }
 
 fn marked(cell: Sound?, is_marked: Bool) -> Text {
@@ -113,8 +124,13 @@ pub fn review(
   inventory: Inventory,
   shows_explained: Bool = false,
 ) -> Text {
-  var text = ""
-  for finding in found.findings { text.add("{finding_text(finding, groups, inventory)}\n") }
+  // A group may have many findings, so its exceptions are only fitted in for the first.
+  var text = "", shown_groups = Map<Size, ShownGroup>()
+  for finding in found.findings {
+    shown_group = shown_groups.get_or_insert_by(finding.group, () => groups[finding.group].shown())
+    text.add("{finding_text(finding, shown_group, groups, inventory)}\n")
+  }
+
   text.add("{found.findings.size.with_noun("finding", "findings")}")
   text.add(" in {groups.size.with_noun("group", "groups")}. Sound matches:")
   text.add(" {found.attested} well attested,")
@@ -123,14 +139,19 @@ pub fn review(
   text + " {found.undecided} with too little evidence to judge.\n"
 }
 
-fn finding_text(finding: Finding, groups: [AlignedGroup], inventory: Inventory) -> Text {
+fn finding_text(
+  finding: Finding,
+  shown_group: ShownGroup,
+  groups: [AlignedGroup],
+  inventory: Inventory,
+) -> Text {
   group = groups[finding.group]
   suspects = finding.suspects.map(at => {
     "{group.entries[at].language} {line_numbers(group.entries[at].sources)}"
   })
 
   var text = "{group.name}: possible {finding.cause().label} in {suspects.join(" or ")}\n"
-  text.add(alignment_table(group, finding.suspects, finding.columns()))
+  text.add(alignment_table(shown_group, finding.suspects, finding.columns()))
   for column in finding.columns() {
     clashes = finding.clashes
       .filter(clash => clash.subject.column == column)
