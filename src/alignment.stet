@@ -33,7 +33,9 @@ pub fn align_group(group: Group) -> AlignedGroup {
 
 pub proof fn exceptions_move_no_sound(a: Group, b: Group) {
   require a.entries == b.entries
-  claim align_group(a).rows == align_group(b).rows
+  claim if align_group(a) returns first and align_group(b) returns second {
+    first.rows == second.rows
+  }
 }
 
 // A word is one of its group's entries, at this position, or else an exception.
@@ -71,10 +73,14 @@ pub fn AlignedGroup.shown(self) -> ShownGroup {
   exception_rows = rows.split_off(@entries.size)
   var words = List<ShownWord>()
   for at, row in take rows {
+    invariant words.map(word => word.entry) == @entries[..at]
+
     words.push(ShownWord { entry: @entries[at], role: :compared(at), row })
   }
 
   for at, row in take exception_rows {
+    invariant words.map(word => word.entry) == @entries + exceptions[..at]
+
     words.push(ShownWord { entry: exceptions[at], role: :exception, row })
   }
 

@@ -126,19 +126,45 @@ fn tied_findings(group: Size, clashes: [Clash]) -> List<Finding> {
   proved require every clash in clashes { clash.subject.group == group }
   claim every clash: Clash { times_reported(result, clash) == clashes.count_of(clash) }
 
+  by_column = clashes.group_by(clash => clash.subject.column).entry_list()
+  prove every clash: Clash {
+    by_column.sum(part => part.value.count_of(clash)) == clashes.count_of(clash)
+  }
+
   var by_suspects = Map<List<Size>, List<Clash>>()
-  for _, own in clashes.group_by(clash => clash.subject.column) {
-    by_suspects.get_or_insert(entries_in(own), []).extend(own)
+  for at, column in by_column {
+    invariant every tied, own in by_suspects {
+      tied.size > 0
+        and are_entries_in(tied, own)
+        and every clash in own { clash.subject.group == group }
+    }
+
+    invariant every clash: Clash {
+      by_suspects.entry_list().sum(part => part.value.count_of(clash))
+        == by_column[..at].sum(part => part.value.count_of(clash))
+    }
+
+    suspects = entries_in(column.value)
+    prove suspects.size > 0 and every clash in column.value { clash.subject.group == group }
+    by_suspects.get_or_insert(suspects, []).extend(column.value)
+  }
+
+  prove every tied, own in by_suspects {
+    every clash in own { tied.has(clash.subject.halves[0].entry) }
   }
 
   by_suspects.entry_list().map(part => Finding { group, suspects: part.key, clashes: part.value })
 }
 
+spec fn are_entries_in(entries: [Size], clashes: [Clash]) -> Bool {
+  every entry: Size {
+    entries.has(entry) == any clash in clashes { clash.subject.involves(entry) }
+  }
+}
+
 fn entries_in(clashes: [Clash]) -> List<Size> {
   claim result.is_empty() == clashes.is_empty()
-  claim every entry: Size {
-    result.has(entry) == any clash in clashes { clash.subject.involves(entry) }
-  }
+  claim are_entries_in(result, clashes)
 
   var entries = Set<Size>()
   for at, clash in clashes {

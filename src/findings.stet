@@ -71,6 +71,7 @@ pub fn review(
     invariant undecided == judged[..at].sum(done => done?.undecided else 0)
     invariant irregular == judged[..at].sum(done => done?.clashes.size else 0)
 
+    prove lexicon.language_pairs().get(at) == comparison.languages
     verdicts = judge_all(comparison, min_support, max_examples, stated)
     prove every clash in verdicts.clashes { is_unsettled(clash.subject, lexicon.groups, stated) }
     attested += verdicts.attested
