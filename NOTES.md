@@ -23,8 +23,6 @@
 ## Other rules
 - Support in a setting that's wider than a match's context, such as "before a vowel", clears the
   match, unless it's rare in a narrower part of that setting which has a regular pattern of its own.
-- A rare match that nothing conflicts with isn't listed. The summary counts it as having too little
-  evidence.
 - The summary counts the matches of every group, so a copy adds to its numbers.
 - Names and sounds are compared with their case, but not by how Unicode encodes their accents.
   Alignments show a word as its first row spelled it.
