@@ -43,10 +43,10 @@
 - In a finding, exceptions are fitted in after the group's other words, and may add columns.
 - Entries that are tied for blame in a column are all named in one finding, joined by "or". So two
   words with different slips in one column can each have a finding, and share a third.
-- It suggests a borrowing if an irregular match has the same sound on both sides, or if the word is
+- A finding suggests a borrowing if one of its matches has the same sound on both sides, or the word is
   irregular in several places. Otherwise it suggests a typing error. Each finding's cause goes by its
   own matches.
-- It shows a column's three strongest conflicts in full, and only names the rest.
+- A finding shows a column's three strongest conflicts in full, and only names the rest.
 - In a law, `~` has space on both sides, and a setting has space before it. Space is optional around
   a setting's commas and semicolons, inside its parentheses and around an exception's colon.
 - In a condition, what begins with `[` has to be a class, or else a sound that the other files have.
